@@ -1,0 +1,17 @@
+# Notes
+
+## Open questions
+- **Should the program delete the copies that hold nothing new?** The spec calls it a survey, so it only reports. "Kept" is its advice.
+- **Is a line's ending part of the line?** Taken as no, since colleagues use different systems. LF, CR LF, a missing last newline and a byte-order mark make no difference to "covered". Every other byte does.
+- **What is text?** Taken as UTF-8 with no ASCII control characters but tab, LF, CR and form feed. Anything else, including UTF-16 and Latin-1, is binary, which errs toward asking a person.
+- **Does "found nowhere else" mean the whole shared folder?** Taken as the family. A copy whose work was pasted into an unrelated file still needs attention.
+- **Is an original dropped when a copy has all its lines?** No. It has the name that everyone uses, so it's always kept, and the copy's colleague is told that theirs extends it.
+
+## Rules that always hold
+1. My text copy is called covered only if all its lines appear, in order, in one copy that's being kept.
+2. A binary file that differs from every kept copy always goes to a person. So does anything that couldn't be read.
+3. Every family keeps at least one member.
+4. Clock times never decide which member is kept, whether they're on a file or in its name.
+5. Every copy that needs attention is on one colleague's list, and I'm not asked about a copy whose work is all in another kept one.
+6. A duplicated folder is called covered only if everything in it was seen, and none of it needs attention.
+7. The survey changes none of our files.
