@@ -45,3 +45,9 @@ pub proof fn no_line_is_lost(part: [Str], whole: [Str]) {
     no_line_is_lost(part[1..], whole[1..])
   }
 }
+
+pub proof fn mutual_if_no_shorter(part: [Str], whole: [Str]) {
+  claim if is_subsequence(part, whole) and part.size >= whole.size { is_subsequence(whole, part) }
+
+  if part.size > 0 and whole.size > 0 { mutual_if_no_shorter(part[1..], whole[1..]) }
+}

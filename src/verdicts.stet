@@ -1,0 +1,163 @@
+// Decides which members of a family are kept. It sees only their contents, so no clock time can
+// sway it.
+import ./contents { Content }
+import ./lines { appear_in_order, is_subsequence }
+
+// A `keeper` is the position in the family of the member that has this one's work.
+pub type Verdict = kept | identical(keeper: Size) | covered(keeper: Size)
+
+// Nothing is lost by giving up `spare` while `keeper` stays.
+spec fn has_work_of(keeper: Content, spare: Content) -> Bool {
+  is_same(keeper, spare) or has_lines_of(keeper, spare)
+}
+
+spec fn is_same(a: Content, b: Content) -> Bool { a == b and a is not :special | :unreadable(_) }
+
+spec fn has_lines_of(keeper: Content, spare: Content) -> Bool {
+  keeper is :text(whole) and spare is :text(part) and is_subsequence(part.lines(), whole.lines())
+}
+
+spec fn is_justified(family: [Content], keepers: [Size], member: Int, verdict: Verdict) -> Bool {
+  match verdict {
+    :kept => true
+    :identical(keeper) => keepers.has(keeper) and is_same(family[keeper], family[member])
+    :covered(keeper) => keepers.has(keeper) and has_lines_of(family[keeper], family[member])
+  }
+}
+
+// Returns a verdict for each member. The original, if there is one, is the first. Of members that
+// hold the same work, the earliest in `family` is kept.
+pub fn judge(family: [Content], has_original: Bool) -> List<Verdict> {
+  require family.size > 0
+  claim result.size == family.size
+
+  // **Nothing is lost.** A member is given up only for a kept one that's identical, or, if both are
+  // text, has all its lines in order.
+  claim every member in 0..family.size {
+    match result[member] {
+      :kept => true
+      :identical(keeper) => result[keeper] == :kept and is_same(family[keeper], family[member])
+      :covered(keeper) => result[keeper] == :kept and has_lines_of(family[keeper], family[member])
+    }
+  }
+
+  // **Every family keeps a member,** and always its original.
+  claim result.has(:kept)
+  claim if has_original { result[0] == :kept }
+
+  // **Lists are short.** No copy is kept whose work is all in another kept member.
+  claim every member in 0..family.size {
+    every other in 0..family.size {
+      if member != other and result[member] == :kept and result[other] == :kept {
+        (has_original and member == 0) or not has_work_of(family[other], family[member])
+      }
+    }
+  }
+
+  lines_of = lines_of_each(family)
+  order = judging_order(lines_of, has_original)
+  var verdicts = List.filled(family.size, Verdict.kept), keepers = List<Size>()
+  for turn, member in order {
+    invariant verdicts.size == family.size
+    invariant every keeper in keepers {
+      keeper < family.size and verdicts[keeper] == :kept and order[..turn].has(keeper)
+    }
+
+    invariant every done in 0..turn {
+      if verdicts[order[done]] == :kept { keepers.has(order[done]) }
+    }
+
+    invariant every each in 0..family.size { is_justified(family, keepers, each, verdicts[each]) }
+    invariant verdicts[order[0]] == :kept
+    invariant every later in 0..turn {
+      every earlier in 0..later {
+        if verdicts[order[earlier]] == :kept and verdicts[order[later]] == :kept {
+          not has_work_of(family[order[earlier]], family[order[later]])
+        }
+      }
+    }
+
+    prove not keepers.has(member)
+    verdicts[member] = judge_member(family, lines_of, keepers, member)
+    if verdicts[member] == :kept { keepers.push(member) }
+  }
+
+  prove every later in 0..order.size {
+    every earlier in 0..later {
+      if verdicts[order[earlier]] == :kept and verdicts[order[later]] == :kept {
+        (has_original and earlier == 0)
+          or not has_work_of(family[order[later]], family[order[earlier]])
+      }
+    }
+  } by {
+    covering_is_mutual(family[order[later]], family[order[earlier]])
+  }
+
+  verdicts
+}
+
+// Each text is split once, however many others it's compared with.
+fn lines_of_each(family: [Content]) -> List<List<Str>> {
+  claim are_lines_of(result, family)
+
+  family.map(content => if content is :text(text) { text.lines() } else { List<Str>() })
+}
+
+spec fn are_lines_of(lines_of: [List<Str>], family: [Content]) -> Bool {
+  lines_of.size == family.size and every member in 0..family.size {
+    if family[member] is :text(text) { lines_of[member] == text.lines() }
+  }
+}
+
+// The original goes first and then the longer texts, so whatever could cover a member is judged
+// before it.
+fn judging_order(lines_of: [List<Str>], has_original: Bool) -> List<Size> {
+  require lines_of.size > 0
+  claim result.size == lines_of.size
+  claim every member in result { member < lines_of.size }
+  claim every member in 0..lines_of.size { result.has(member) }
+  claim if has_original { result[0] == 0 }
+  claim every later in 0..result.size {
+    every earlier in 0..later {
+      result[earlier] != result[later]
+        and ((has_original and earlier == 0)
+          or lines_of[result[earlier]].size >= lines_of[result[later]].size)
+    }
+  }
+
+  var order = List.filled_by(lines_of.size, member => Size(member))
+  prove every member in 0..lines_of.size { order[member] == member and order.has(member) }
+  order.sort_by(member => (not (has_original and member == 0), -lines_of[member].size))
+  prove order.has(0)
+  order
+}
+
+fn judge_member(
+  family: [Content],
+  lines_of: [List<Str>],
+  keepers: [Size],
+  member: Size,
+) -> Verdict {
+  proved require are_lines_of(lines_of, family)
+  proved require member < family.size, every keeper in keepers { keeper < family.size }
+  claim is_justified(family, keepers, member, result)
+  claim if result == :kept {
+    every keeper in keepers { not has_work_of(family[keeper], family[member]) }
+  }
+
+  for keeper in keepers {
+    if family[member].is_identical_to(family[keeper]) { return :identical(keeper) }
+    are_text = family[member] is :text(_) and family[keeper] is :text(_)
+    if are_text and appear_in_order(lines_of[member], lines_of[keeper]) { return :covered(keeper) }
+  }
+
+  :kept
+}
+
+proof fn covering_is_mutual(shorter: Content, longer: Content) {
+  claim if has_work_of(shorter, longer) and not has_work_of(longer, shorter) {
+    shorter is :text(a) and longer is :text(b) and a.lines().size > b.lines().size
+  }
+
+  if shorter is :text(a) and longer is :text(b) { lines.mutual_if_no_shorter(b.lines(), a.lines()) }
+}
