@@ -1,0 +1,135 @@
+// Patterns for the names that a synchronizing tool gives its conflict copies, such as
+// `{name} ({who}'s conflicted copy {date}){ext}`.
+
+pub type Pattern { pieces: List<Piece>, has_extension: Bool }
+type Piece = literal(Text) | placeholder(Placeholder)
+type Placeholder = name | who | date | number | any
+
+pub table Problem     | message: Str {
+  unpaired_brace      | "a brace has no partner"
+  unknown_placeholder | `the placeholders are {name}, {ext}, {who}, {date}, {number} and {any}`
+  misplaced_extension | `{ext} can only come last`
+  needs_one_name      | `it needs {name} exactly once`
+  repeated_who        | `it can only have {who} once`
+  no_fixed_text       | "it needs some fixed text, to tell a copy from other files"
+  has_slash           | "it describes one name, so it can't have a slash"
+}
+
+// What the name of a conflict copy says. Its `source` may be a conflict copy too.
+pub data Match { source: Text, who: Text? }
+
+pub fn parse(text: Str) -> Pattern {
+  if text.has('/') { fail Problem.has_slash }
+
+  var pieces = List<Piece>(), rest = text.trim_suffix(`{ext}`)
+  loop {
+    (literal, opened) = rest.cut('{')
+    if literal.has('}') { fail Problem.unpaired_brace }
+    if not literal.is_empty() { pieces.push(:literal(literal)) }
+
+    (word, after) = (opened else break).cut('}')
+    rest = after else fail Problem.unpaired_brace
+    if word == "ext" { fail Problem.misplaced_extension }
+    pieces.push(:placeholder(Placeholder.from_name(word) else fail Problem.unknown_placeholder))
+  }
+
+  if pieces.count(piece => piece is :placeholder(:name)) != 1 { fail Problem.needs_one_name }
+  if pieces.count(piece => piece is :placeholder(:who)) > 1 { fail Problem.repeated_who }
+  if not pieces.any(piece => piece is :literal(_)) { fail Problem.no_fixed_text }
+  Pattern { pieces, has_extension: text.ends_with(`{ext}`) }
+}
+
+// Undoes the latest conflict in a file's or folder's name. The source is always shorter.
+pub fn match_latest(patterns: [Pattern], name: Str) -> Match? {
+  // Keeping brackets paired finds "Ann's Mac (2)", and not "2)", in "a (Ann's Mac (2)'s copy)".
+  for pairs_brackets in [true, false] {
+    matches = patterns.filter_map(pattern => pattern.match_name(name, pairs_brackets))
+
+    // A pattern that removes more has swallowed an earlier conflict too.
+    if matches.min_by(each => -each.source.size) is some(latest) { return latest }
+  }
+
+  none
+}
+
+fn Pattern.match_name(self, name: Str, pairs_brackets: Bool) -> Match? {
+  // Nearly every name in a folder is turned away here, before any search.
+  if @pieces.any(piece => piece is :literal(text) and not name.contains(text)) { return none }
+
+  for stem_size in @stem_sizes(name) {
+    var search = Search { pieces: @pieces, stem: name[..stem_size], pairs_brackets }
+    if search.matches_from(0, 0) {
+      return Match { source: search.name + name[stem_size..], who: search.who }
+    }
+  }
+
+  none
+}
+
+// Where the extension might begin, likeliest first.
+fn Pattern.stem_sizes(self, name: Str) -> List<Size> {
+  var sizes = List<Size>()
+  for at in reverse 0..name.size {
+    if @has_extension and name[at] == '.' { sizes.push(at) }
+  }
+
+  sizes.push(name.size)
+  sizes
+}
+
+// A backtracking search. It remembers its dead ends, or a hostile name could take exponential time.
+type Search {
+  pieces: [Piece],
+  stem: Str,
+  pairs_brackets: Bool,
+  dead_ends: Set<(Size, Size)> = Set(),
+  name: Text = "",
+  who: Text? = none,
+}
+
+// Each piece takes as much as it can, so that `{name}` keeps the marks of earlier conflicts.
+fn Search.matches_from(edit self, piece: Size, start: Size) -> Bool {
+  if piece == @pieces.size { return start == @stem.size }
+  if @dead_ends.has((piece, start)) { return false }
+
+  for end in reverse start..=@stem.size {
+    text = @stem.slice(start, end) else continue  // `end` is inside a character.
+    if @pieces[piece].accepts(text, @pairs_brackets) and @matches_from(piece + 1, end) {
+      if @pieces[piece] is :placeholder(:name) { @name = text }
+      if @pieces[piece] is :placeholder(:who) { @who = text }
+      return true
+    }
+  }
+
+  @dead_ends.add((piece, start))
+  false
+}
+
+fn Piece.accepts(self, text: Str, pairs_brackets: Bool) -> Bool {
+  match self {
+    :literal(literal) => text == literal
+    :placeholder(:name) => true  // It's empty for a name such as .profile.
+    :placeholder(:who) => not text.is_blank() and (not pairs_brackets or has_paired_brackets(text))
+    :placeholder(:any) => not pairs_brackets or has_paired_brackets(text)
+    :placeholder(:number) => is_number(text)
+    :placeholder(:date) => is_date(text)
+  }
+}
+
+fn is_number(text: [u8]) -> Bool { not text.is_empty() and text.all(byte => byte.is_digit()) }
+
+fn is_date(text: [u8]) -> Bool {
+  if text.size != 10 or text[4] != '-' or text[7] != '-' { return false }
+  is_number(text[..4]) and is_number(text[5..7]) and is_number(text[8..])
+}
+
+fn has_paired_brackets(text: [u8]) -> Bool {
+  var depth = 0
+  for byte in text {
+    if byte == '(' { depth += 1 }
+    if byte == ')' { depth -= 1 }
+    if depth < 0 { return false }
+  }
+
+  depth == 0
+}
