@@ -1,0 +1,86 @@
+// Groups conflict copies with their originals, from their paths alone.
+import sha256
+import ./patterns { Pattern, match_latest }
+
+// What the names along a path say about where it came from.
+pub data Lineage {
+  original: Text = "",     // the path with every conflict undone
+  conflicts: Size = 0,     // how many were undone
+  latest_copy: Text = "",  // the path as far as its last name that marks a conflict
+  who: Text? = none,       // the colleague that the latest conflict in that name gives
+}
+
+pub data Relative { path: Text, lineage: Lineage }
+
+// The original comes first among the members, unless it's missing.
+pub data Family { original: Text, members: List<Relative> }
+
+pub fn Lineage.is_copy(self) -> Bool { @conflicts > 0 }
+
+pub fn lineage_of(naming: [Pattern], path: Str) -> Lineage {
+  var lineage = Lineage {}, start = 0
+  for name in path.split('/') {
+    lineage = lineage.of_child(naming, path[..start + name.size])
+    start += name.size + 1
+  }
+
+  lineage
+}
+
+// `self` is the lineage of the folder that `path` is in.
+fn Lineage.of_child(self, naming: [Pattern], path: Str) -> Lineage {
+  var child = self, name: Text = folder_and_name(path).1
+  while match_latest(naming, name) is some(undone) and not undone.source.is_empty() {
+    if child.conflicts == @conflicts { (child.latest_copy, child.who) = (path, undone.who) }
+    child.conflicts += 1
+    name = undone.source
+  }
+
+  child.original = if @original.is_empty() { name } else { "{@original}/{name}" }
+  child
+}
+
+// The folder is "" for a name at the top.
+pub fn folder_and_name(path: Str) -> (Str, Str) {
+  slash = path.find_last('/') else return ("", path)
+  (path[..slash], path[slash + 1..])
+}
+
+// Returns a family for each original that has a copy among `files`, in order of their paths. A file
+// in a duplicated folder is a copy of the file at the same place in the original folder.
+pub fn group(naming: [Pattern], files: [Text]) -> List<Family> {
+  var members_by_original = Map<Text, List<Relative>>(), folders = Map<Text, Lineage>()
+  for path in files {
+    (folder, _) = folder_and_name(path)
+    lineage =
+      folders.get_or_insert_by(folder, () => lineage_of(naming, folder)).of_child(naming, path)
+    if lineage.is_copy() {
+      members_by_original.get_or_insert(lineage.original, []).push(Relative { path, lineage })
+    }
+  }
+
+  for path in files {
+    if edit members_by_original.get(path) is some(members) {
+      members.push(Relative { path, lineage: Lineage { original: path } })
+    }
+  }
+
+  var found = members_by_original.map((original, members) => Family {
+    original,
+    members: members.sorted_by(precedence),
+  })
+
+  found.sort_by(family => family.original[..])
+  found
+}
+
+// Of members that hold the same work, the one that sorts first by this is kept.
+//
+// Names have dates in them, so sorting by name would always favor the oldest. A digest favors no
+// date, and is the same on every colleague's machine, so two people never each give up the copy
+// that the other relies on. It's the digest of `latest_copy`, so that the files of a duplicated
+// folder all win or all lose.
+fn precedence(member: Relative) -> (Size, Text, List<u8>) {
+  lineage = member.lineage
+  (lineage.conflicts, lineage.who else "", copy sha256.sha256(lineage.latest_copy)[..])
+}

@@ -1,0 +1,64 @@
+import random
+
+const short_naming: List<Pattern> = [
+  patterns.parse(`{name} ({who} {number}){ext}`) catch _ { panic("bad pattern") },
+]
+
+fn grouped(files: List<Text>) -> List<(Text, List<Text>)> {
+  group(short_naming, files)
+    .map(family => (family.original, family.members.map(member => member.path)))
+}
+
+test "copies, and copies of those, join their original" {
+  expect grouped(["a (Ann 1) (Bo 2).c", "a (Cy 3).c", "a.c", "b.c", "d/a.c"])
+    == [("a.c", ["a.c", "a (Cy 3).c", "a (Ann 1) (Bo 2).c"])]
+}
+
+test "a family needs neither its original nor the copies in between" {
+  expect grouped(["a (Ann 1) (Bo 2).c"]) == [("a.c", ["a (Ann 1) (Bo 2).c"])]
+}
+
+test "each file of a duplicated folder joins its own family" {
+  expect grouped(["d (Ann 1)/e/a", "d (Ann 1)/e/a (Bo 2)", "d (Ann 1)/new", "d/e/a", "d/old"])
+    == [("d/e/a", ["d/e/a", "d (Ann 1)/e/a", "d (Ann 1)/e/a (Bo 2)"]), ("d/new", ["d (Ann 1)/new"])]
+}
+
+test "a name that's nothing but a conflict's mark isn't a copy" {
+  expect grouped([" (Ann 1)", " (Ann 1)/a", "a"]).is_empty()
+}
+
+test "a copy belongs to whoever had the latest conflict in its innermost marked name" {
+  expect lineage_of(short_naming, "d (Ann 9)/e (Bo 8) (Cy 1)/a") == Lineage {
+    original: "d/e/a",
+    conflicts: 3,
+    latest_copy: "d (Ann 9)/e (Bo 8) (Cy 1)",
+    who: "Cy",
+  }
+}
+
+test "the times in two colleagues' names don't order their copies" (ann: u32, bo: u32) {
+  naming = [patterns.parse(`{name} {number} {who}`)]
+  families = group(naming, ["a {bo} Bo", "a {ann} Ann"])
+  expect families[0].members[0].path == "a {ann} Ann"
+}
+
+test "of one colleague's copies, neither the older nor the newer is favored" {
+  var older_first = 0
+  for day in 100..300 {
+    older = "a (Ann {day})"
+    if grouped([older, "a (Ann {day + 1})"])[0].1[0] == older { older_first += 1 }
+  }
+
+  expect 80 <= older_first <= 120
+}
+
+test "the same duplicated folder comes first for every file, however they're listed" (seed: u32) {
+  files: List<Text> =
+    ["a", "b", "c", "d"].flat_map(name => [1, 2, 3].map(day => "x (Ann {day})/{name}"))
+  var shuffled = copy files, rng = random.new(seed)
+  rng.shuffle(edit shuffled)
+  expect grouped(shuffled) == grouped(files)
+  expect Set.of(
+    group(short_naming, shuffled).map(family => family.members[0].lineage.latest_copy)
+  ).size == 1
+}
