@@ -36,6 +36,6 @@ test "an empty file is covered by text, but not by a binary" {
 }
 
 test "what wasn't read is kept" {
-  unread: Content = each(:unreadable("denied"), :special)
+  unread: Content = each(:unreadable("denied"), :unopened)
   expect judge([unread, unread, :text("")], has_original: true) == [:kept, :kept, :kept]
 }

@@ -1,0 +1,113 @@
+// Walks the shared folder and reads its files. Other people fill it, and the synchronizing tool may
+// be at work in it, so no link is followed, and a file counts as read only if it held still.
+import file_details
+import file_trees
+import io
+import sha256
+import system
+import unix { Metadata }
+import ./contents { Content, has_control_bytes }
+
+// Something that the survey couldn't see.
+pub data Gap { path: Text, reason: Text }
+
+// Paths are relative to the top. `files` has everything that isn't a folder.
+pub data Listing { files: List<Text> = [], folders: List<Text> = [], gaps: List<Gap> = [] }
+
+// `skipped` names folders at the top that are left out.
+pub fn list(top: io.Folder, skipped: [Str]) -> Listing {
+  var listing = Listing {}
+  file_trees.walk_in(top, entry => {
+    path = system.decode_file_name(entry.relative_path)
+    match entry.event {
+      :found(:folder) if skipped.has(path) => return :skip
+      :found(:folder) => listing.folders.push(path)
+      :found(_) => listing.files.push(path)
+      :failed(reason) => listing.gaps.push(Gap { path, reason: "{reason}" })
+      :leaving(..) => {}
+    }
+
+    :enter
+  })
+
+  listing
+}
+
+// Returns what each of a family's members holds.
+pub fn read_family(top: io.Folder, paths: [Text]) -> List<Content> {
+  if paths.size == 1 { return [:unopened] }
+
+  // Most copies are identical, and digests show that without holding any file in memory.
+  var readings = paths.map(path => read_digest(top, path) catch e { unreadable(path, e) })
+  if readings.any(reading => reading.content != readings[0].content) {
+    for edit reading in readings {
+      reading.load_if_text(top) catch e { reading = unreadable(reading.path, e) }
+    }
+  }
+
+  // This comes after all the reads, so there was a moment when the members all held these contents.
+  for edit reading in readings {
+    reading.confirm(top) catch e { reading = unreadable(reading.path, e) }
+  }
+
+  var found = List<Content>()
+  for reading in take readings { found.push(reading.content) }
+  found
+}
+
+// `before` is from just before the file was first read, and is none once a read has failed.
+type Reading { path: Text, content: Content, before: Metadata? }
+
+fn unreadable(path: Str, failure: io.Error) -> Reading {
+  Reading { path, content: :unreadable("{failure.reason}"), before: none }
+}
+
+fn read_digest(top: io.Folder, path: Str) -> Reading {
+  before = metadata(top, path)
+  content: Content = match before.kind {
+    :file => :digest(digest_of(top.open(path)))
+    :link => :link(file_details.link_target_in(top, path))
+    :folder => fail top.error(path, :changed)  // It wasn't a folder when it was listed.
+    :pipe | :socket | :char_device | :block_device | :unknown => :unopened
+  }
+
+  Reading { path, content, before }
+}
+
+fn digest_of(file: io.File) -> [u8; 32] {
+  var hash = sha256.Sha256.new()
+  file.read_with(chunk => hash.add(chunk))
+  hash.digest()
+}
+
+fn Reading.load_if_text(edit self, top: io.Folder) {
+  if @content is not :digest(_) { return }
+
+  file = top.open(@path)
+  var bytes = List<u8>(), at: Size = 0
+  while file.next_at(edit at) is some(chunk) {
+    if has_control_bytes(chunk) { return }
+    bytes.extend(chunk)
+  }
+
+  if bytes.into_text() is some(text) { @content = :text(text) }
+}
+
+// Fails if the file has changed since it was first read, or if a program is writing to it. Half of
+// a download would otherwise look like a covered copy.
+fn Reading.confirm(self, top: io.Folder) {
+  before = @before else return
+  if before.kind is :file and top.is_open_for_writing(@path) == true {
+    fail top.error(@path, :busy)
+  }
+
+  // A synchronizing tool sets `modified` as it likes, but only the kernel sets `changed`.
+  now = metadata(top, @path)
+  if not now.is_same_file(before) or now.size != before.size or now.changed != before.changed {
+    fail top.error(@path, :changed)
+  }
+}
+
+fn metadata(top: io.Folder, path: Str) -> Metadata {
+  file_details.metadata_in(top, path) else fail top.error(path, :missing)
+}

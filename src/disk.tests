@@ -1,0 +1,69 @@
+import system { FakeDisk }
+
+with Fs, Disk, FileInfo, FileControl = FakeDisk.new()
+
+fn team() -> io.Folder { io.Folder.open_to_read("team") }
+
+fn read_pair(first: [u8], second: [u8]) -> List<Content> {
+  Fs.write_file("team/a", first)
+  Fs.write_file("team/b", second)
+  read_family(team(), ["a", "b"])
+}
+
+test "the walk follows no link, and skips a folder only at the top" {
+  for path in ["team/a", "team/.cache/b", "team/d/.cache/c", "outside/secret"] {
+    Fs.write_file(path, "")
+  }
+
+  file_details.make_symlink("../outside", "team/link")
+  expect list(team(), [".cache"])
+    == Listing { files: ["a", "d/.cache/c", "link"], folders: ["d", "d/.cache"] }
+}
+
+test "a folder that can't be listed is a gap, and the walk goes on" {
+  for path in ["team/locked/a", "team/z"] { Fs.write_file(path, "") }
+  file_details.chmod("team/locked", 0)
+  expect list(team(), []) == Listing {
+    files: ["z"],
+    folders: ["locked"],
+    gaps: [Gap { path: "locked", reason: "access is denied" }],
+  }
+}
+
+test "texts are loaded only when the members differ" {
+  same: Content = :digest(sha256.sha256("a\n"))
+  expect read_pair("a\n", "a\n") == [same, same]
+  expect read_pair("é\t\r\n", "") == [:text("é\t\r\n"), :text("")]
+}
+
+test "one control or invalid byte makes a file binary, however late it comes" {
+  odd: u8 = each(0, 1, 0x1b, 0x7f, 0xe9)
+  bytes = concat(["line\n".repeat(each(0, 20_000)), [odd]])
+  expect read_pair("line\n", bytes) == [:text("line\n"), :digest(sha256.sha256(bytes))]
+}
+
+test "a character may straddle two reads" {
+  long = "語".repeat(50_000)
+  expect read_pair("", long) == [:text(""), :text(long)]
+}
+
+test "a link gives its target, and a pipe is never opened" {
+  Fs.write_file("team/a", "text")
+  file_details.make_symlink("a", "team/link")
+  file_details.make_pipe("team/pipe", 0o600)
+  expect read_family(team(), ["a", "link", "pipe"]) == [:text("text"), :link(['a']), :unopened]
+}
+
+test "a member that's locked or gone doesn't stop the others from being read" {
+  for path in ["team/a", "team/locked"] { Fs.write_file(path, "text") }
+  file_details.chmod("team/locked", 0)
+  expect read_family(team(), ["locked", "gone", "a"])
+    == [:unreadable("access is denied"), :unreadable("no such file or folder"), :text("text")]
+}
+
+test "a file that a program is writing isn't trusted" {
+  Fs.write_file("team/b", "")
+  writer = io.open_to_write("team/b")
+  expect read_pair("one\ntwo\n", "one\n") is [:text(_), :unreadable(_)]
+  writer.close()
+}
