@@ -7,13 +7,15 @@ import ./lines { appear_in_order, is_subsequence }
 pub type Verdict = kept | identical(keeper: Size) | covered(keeper: Size)
 
 // Nothing is lost by giving up `spare` while `keeper` stays.
-spec fn has_work_of(keeper: Content, spare: Content) -> Bool {
+pub spec fn has_work_of(keeper: Content, spare: Content) -> Bool {
   is_same(keeper, spare) or has_lines_of(keeper, spare)
 }
 
-spec fn is_same(a: Content, b: Content) -> Bool { a == b and a is not :unopened | :unreadable(_) }
+pub spec fn is_same(a: Content, b: Content) -> Bool {
+  a == b and a is not :unopened | :unreadable(_)
+}
 
-spec fn has_lines_of(keeper: Content, spare: Content) -> Bool {
+pub spec fn has_lines_of(keeper: Content, spare: Content) -> Bool {
   keeper is :text(whole) and spare is :text(part) and is_subsequence(part.lines(), whole.lines())
 }
 

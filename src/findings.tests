@@ -1,0 +1,29 @@
+fn concern(original: Content, copied: Content) -> Concern? {
+  :needs_attention(found) = examine([original, copied], has_original: true)[1] else return none
+  found
+}
+
+test "a text copy extends its original, diverges from it or rearranges it" {
+  original: Content = :text("a\nb\nc\n")
+  expect concern(original, :text("a\nx\nb\nc\ny\n")) == :extends(2)
+  expect concern(original, :text("a\nb\nx\ny\n")) == :diverges(new_lines: 2, first_line_number: 3)
+  expect concern(original, :text(each("c\na\n", "a\na\n"))) == :rearranged
+  expect concern(original, :text("a\nc\n")) is none
+}
+
+test "a binary, a link or a pipe on either side needs a person" {
+  text: Content = :text("a")
+  binary: Content = :digest([1; 32])
+  expect concern(text, binary) == :binary and concern(binary, text) == :binary
+  expect concern(binary, :digest([2; 32])) == :binary
+
+  odd: Content = each(:link(['a']), :unopened)
+  expect concern(text, odd) == :not_regular and concern(odd, text) == :not_regular
+}
+
+test "a copy that couldn't be compared says why" {
+  expect concern(:text("a"), :unreadable("denied")) == :unreadable("denied")
+  expect concern(:unreadable("denied"), :text("")) == :unreadable_original
+  expect examine([:text("a"), :text("a")], has_original: false)
+    == [:needs_attention(:no_original), :identical(0)]
+}
