@@ -1,0 +1,39 @@
+// Surveys a shared folder: walks it, groups its files and examines each family.
+import cores
+import io
+import ./disk { Gap }
+import ./families { Family, Lineage }
+import ./findings { Finding }
+import ./patterns { Pattern }
+
+pub data Member { path: Text, lineage: Lineage, finding: Finding }
+pub data ExaminedFamily { original: Text, members: List<Member> }
+pub data Survey { families: List<ExaminedFamily>, gaps: List<Gap> }
+
+pub fn run(folder: Path, naming: [Pattern], skipped: [Str]) -> Survey {
+  top = io.Folder.open_to_read(folder)
+  listing = disk.list(top, skipped)
+  grouped = families.group(naming, listing.files)
+
+  var examined = List<ExaminedFamily>(), gaps = listing.gaps
+  for (family, unread) in cores.map(grouped, family => examine(top, family)) {
+    examined.push(family)
+    gaps.extend(unread)
+  }
+
+  Survey { families: examined, gaps }
+}
+
+// Also returns the members that couldn't be read.
+fn examine(top: io.Folder, family: Family) -> (ExaminedFamily, List<Gap>) {
+  contents = disk.read_family(top, family.members.map(member => member.path))
+  found = findings.examine(contents, has_original: not family.members[0].lineage.is_copy())
+
+  var members = List<Member>(), unread = List<Gap>()
+  for at, member in family.members {
+    members.push(Member { path: member.path, lineage: member.lineage, finding: found[at] })
+    if contents[at] is :unreadable(reason) { unread.push(Gap { path: member.path, reason }) }
+  }
+
+  (ExaminedFamily { original: family.original, members }, unread)
+}
