@@ -2,6 +2,7 @@
 import cli
 import io
 import system
+import ./colleagues { Aliases, Audience }
 import ./patterns { Pattern }
 import ./report { shown }
 import ./survey { Survey }
@@ -14,9 +15,17 @@ claim never uses files except [files.read]
 data Options {
   folder: cli.File,
   patterns: List<Text>,  // how copies are named, as in '{name} ({who} {date}){ext}'
+  aliases: List<Text>,   // give a device's or an account's copies to this colleague
+  reader: Text?,         // report to one colleague only
+  families: Bool,        // show every copy by family, in place of the colleagues' lists
 } where not patterns.is_empty(), "say how copies are named, with --pattern"
 
-Options is cli.Cli { folder as "FOLDER", patterns as "-p --pattern PATTERN" }
+Options is cli.Cli {
+  folder as "FOLDER",
+  patterns as "-p --pattern PATTERN",
+  aliases as "--alias DEVICE=NAME",
+  reader as "--for NAME"
+}
 
 table Outcome     | exit_code: u8 {
   all_clear       | 0
@@ -38,14 +47,13 @@ fn main() -> u8 {
 
 fn run(options: Options) -> Outcome {
   naming = options.patterns.map(parse_pattern)
+  audience = Audience { aliases: parse_aliases(options.aliases), reader: options.reader }
   found = survey.run(options.folder.path(), naming, []) catch e {
     fail Failure { message: e.unquoted() }
   }
 
-  sections = found.families.map(report.family_section)
-  io.write_stdout(
-    if sections.is_empty() { "No conflict copies were found.\n" } else { sections.join("\n") }
-  ) catch e {
+  text = report.text(found, if options.families { :by_family } else { :by_colleague }, audience)
+  io.write_stdout(text) catch e {
     fail Failure { message: "the report is cut short: {e.reason}" }
   }
 
@@ -53,7 +61,7 @@ fn run(options: Options) -> Outcome {
     io.print_error("conflicts: couldn't read {shown(gap.path)}: {gap.reason}")
   }
 
-  outcome_of(found)
+  outcome_of(found, audience)
 }
 
 fn parse_pattern(text: Text) -> Pattern {
@@ -62,11 +70,27 @@ fn parse_pattern(text: Text) -> Pattern {
   }
 }
 
-fn outcome_of(found: Survey) -> Outcome {
+fn parse_aliases(definitions: [Text]) -> Aliases {
+  var aliases = Aliases.new()
+  for definition in definitions {
+    aliases.add(definition) catch problem {
+      fail Failure { message: "alias '{definition}': {problem.message}" }
+    }
+  }
+
+  aliases
+}
+
+fn outcome_of(found: Survey, audience: Audience) -> Outcome {
   if not found.gaps.is_empty() { return :incomplete }
 
-  is_needed = found.families.any(
-    family => family.members.any(member => member.finding is :needs_attention(_))
-  )
-  if is_needed { :needs_attention } else { :all_clear }
+  for family in found.families {
+    for member in family.members {
+      if member.finding is :needs_attention(_) and audience.is_concerned_by(member.lineage) {
+        return :needs_attention
+      }
+    }
+  }
+
+  :all_clear
 }

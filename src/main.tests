@@ -33,7 +33,61 @@ test "each family is shown, with what became of each copy" with scenarios {
 
     """
   with_files(plans, () => {
+    expect run_command("{survey_team} --families")
+      == CommandResult { exit_code: 1, stdout: expected }
+  })
+}
+
+test "each colleague gets a list of their copies that need attention" with scenarios {
+  expected = """
+    Ann: 2 copies, 1 needs attention
+      logo (Ann 1).png
+        differs from logo.png, and they aren't both text
+
+    Bo: 1 copy, 0 need attention
+
+    Cy: 1 copy, 1 needs attention
+      plan (Bo 2) (Cy 3).txt
+        diverges from plan.txt: 2 new lines, starting at line 2
+
+    """
+  with_files(plans, () => {
     expect run_command(survey_team) == CommandResult { exit_code: 1, stdout: expected }
+  })
+}
+
+test "a report for one colleague has their copies, and their exit code" with scenarios {
+  with_files(plans, () => {
+    expect run_command("{survey_team} --for BO")
+      == CommandResult { stdout: "Bo: 1 copy, 0 need attention\n" }
+    expect run_command("{survey_team} --for Cy").exit_code == 1
+    expect run_command("{survey_team} --for Bo --families").stdout.starts_with("plan.txt\n")
+    expect run_command("{survey_team} --for Bob").stdout
+      == "No conflict copy names Bob. They name Ann, Bo, Cy.\n"
+  })
+}
+
+test "a colleague's devices and spellings share one list" with scenarios {
+  with_files([("team/a (Zoé 1)", ""), ("team/b (ZOE\u{301} 1)", ""), ("team/c (X7 1)", "")], () => {
+    outcome = run_command("{survey_team} --alias x7=Zoé {each("", "--for zoé", "--for X7")}")
+    expect outcome.stdout.starts_with("Zoé: 3 copies, 3 need attention\n")
+  })
+}
+
+test "a copy that names nobody is shown to everybody" with scenarios {
+  expected = """
+    Ann: 1 copy, 0 need attention
+
+    (no colleague named): 1 copy, 1 needs attention
+      a~
+        has all of a, and 1 more line
+
+    """
+  with_files([("team/a", "x"), ("team/a (Ann 1)", "x"), ("team/a~", "x\ny")], () => {
+    expect run_command(survey_team + ` -p '{name}~' --for Ann`)
+      == CommandResult { exit_code: 1, stdout: expected }
+    expect run_command(survey_team + ` -p '{name}~' --for Anne`).stdout
+      .starts_with("No conflict copy names Anne. They name Ann.\n\n(no colleague named)")
   })
 }
 
@@ -56,6 +110,8 @@ test "an unreadable original covers nothing, and the survey is incomplete" with 
 test "a wrong command line is refused" with scenarios {
   with_files(plans, () => {
     expect run_command("team").exit_code == 2
+    expect run_command("{survey_team} --alias {each("a", "a=", "=b", "a=b --alias A=c")}").exit_code
+      == 2
     expect run_command("team -p '*.old'") == CommandResult {
       exit_code: 2,
       stderr: "conflicts: pattern '*.old': it needs \{name} exactly once\n",

@@ -1,9 +1,58 @@
 // Puts a survey into words.
 import system
+import ./colleagues { Audience, Worklist }
 import ./findings { Concern }
-import ./survey { ExaminedFamily }
+import ./survey { ExaminedFamily, Survey }
 
-pub fn family_section(family: ExaminedFamily) -> Text {
+pub type View = by_colleague | by_family
+
+pub fn text(found: Survey, view: View, audience: Audience) -> Text {
+  var sections = List<Text>()
+  if unknown_reader_section(found, audience) is some(section) { sections.push(section) }
+  sections.append(match view {
+    :by_colleague => colleagues.worklists(found.families, audience).map(worklist_section)
+    :by_family => family_sections(found, audience)
+  })
+
+  if sections.is_empty() { "No conflict copies were found.\n" } else { sections.join("\n") }
+}
+
+// This gives the names that were found, so that a misspelled one isn't taken for good news.
+fn unknown_reader_section(found: Survey, audience: Audience) -> Text? {
+  reader = try audience.reader
+  if colleagues.worklists(found.families, audience).any(list => list.name is not none) {
+    return none
+  }
+
+  everyone = Audience { ..audience, reader: none }
+  names = colleagues.worklists(found.families, everyone).filter_map(list => list.name)
+  if names.is_empty() { return none }
+  "No conflict copy names {shown(reader)}. They name {shown(names.join(", "))}.\n"
+}
+
+fn worklist_section(list: Worklist) -> Text {
+  title = shown(list.name else "(no colleague named)")
+  copies = list.copy_count.with_noun("copy", "copies")
+  var section = "{title}: {copies}, {list.items.size.with_noun("needs", "need")} attention\n"
+  for item in list.items.sorted_by(item => item.path[..]) {
+    section.add(entry(item.path, explain(item.concern, item.lineage.original)))
+  }
+
+  section
+}
+
+fn family_sections(found: Survey, audience: Audience) -> List<Text> {
+  var sections = List<Text>()
+  for family in found.families {
+    if family.members.any(member => audience.is_concerned_by(member.lineage)) {
+      sections.push(family_section(family))
+    }
+  }
+
+  sections
+}
+
+fn family_section(family: ExaminedFamily) -> Text {
   var section = "{shown(family.original)}\n"
   for member in family.members {
     remark: Text = match member.finding {
@@ -13,11 +62,13 @@ pub fn family_section(family: ExaminedFamily) -> Text {
       :needs_attention(concern) => "needs attention: {explain(concern, family.original)}"
     }
 
-    section.add("  {shown(member.path)}\n    {remark}\n")
+    section.add(entry(member.path, remark))
   }
 
   section
 }
+
+fn entry(path: Str, remark: Str) -> Text { "  {shown(path)}\n    {remark}\n" }
 
 fn explain(concern: Concern, original_path: Str) -> Text {
   original = shown(original_path)

@@ -21,7 +21,7 @@ expect_text() {
 mkdir team
 printf 'a\nb\n' > team/plan
 printf 'b\n' > team/plan~Ann
-expect_exit 0 "$PROGRAM" team -p '{name}~{who}'
+expect_exit 0 "$PROGRAM" team -p '{name}~{who}' --families
 expect_text out 'covered by plan'
 
 expect_exit 0 "$PROGRAM" --help

@@ -1,0 +1,69 @@
+// Shares the copies out among the colleagues that their names give.
+import unicode
+import ./families { Lineage }
+import ./findings { Concern }
+import ./survey { ExaminedFamily }
+
+// A tool may name a device or an account, and one colleague may have several.
+pub type Aliases { colleague_by_key: Map<Text, Text> }
+
+pub table AliasProblem | message: Str {
+  malformed            | "expected DEVICE=NAME"
+  repeated             | "that device already has an alias"
+}
+
+// Who a report is for. It's for everyone if `reader` is none.
+pub data Audience { aliases: Aliases, reader: Text? }
+
+pub data Item { path: Text, lineage: Lineage, concern: Concern }
+
+// `name` is none for the copies whose names give no colleague.
+pub data Worklist { name: Text?, copy_count: Int = 0, items: List<Item> = [] }
+
+pub fn Aliases.new() -> Aliases { Aliases { colleague_by_key: Map() } }
+
+pub fn Aliases.add(edit self, definition: Str) {
+  (device, some(name)) = definition.cut_last('=') else fail AliasProblem.malformed
+  if device.is_blank() or name.is_blank() { fail AliasProblem.malformed }
+
+  key = unicode.name_key(device)
+  if @colleague_by_key.has(key) { fail AliasProblem.repeated }
+  @colleague_by_key[key] = unicode.trim(name)
+}
+
+fn Aliases.colleague(self, who: Str) -> Text {
+  @colleague_by_key.get(unicode.name_key(who)) else unicode.trim(who)
+}
+
+fn Aliases.key(self, who: Str) -> Text { unicode.name_key(@colleague(who)) }
+
+// A copy that names no colleague concerns every reader, or nobody might ever see it.
+pub fn Audience.is_concerned_by(self, lineage: Lineage) -> Bool {
+  if @reader is some(name) and lineage.who is some(who) {
+    return @aliases.key(who) == @aliases.key(name)
+  }
+
+  lineage.is_copy()
+}
+
+// Returns the lists in order of name, with the nameless one last.
+pub fn worklists(examined: [ExaminedFamily], audience: Audience) -> List<Worklist> {
+  var lists = Map<Text?, Worklist>()
+  for family in examined {
+    for member in family.members {
+      lineage = member.lineage
+      if not audience.is_concerned_by(lineage) { continue }
+
+      name = lineage.who.map(who => audience.aliases.colleague(who))
+      edit list = lists.get_or_insert(name.map(each => unicode.name_key(each)), Worklist { name })
+      list.copy_count += 1
+      if member.finding is :needs_attention(concern) {
+        list.items.push(Item { path: member.path, lineage, concern })
+      }
+    }
+  }
+
+  lists.entry_list()
+    .sorted_by(entry => (entry.key is none, entry.key else ""))
+    .map(entry => entry.value)
+}
