@@ -1,8 +1,8 @@
 // Shares the copies out among the colleagues that their names give.
 import unicode
 import ./families { Lineage }
-import ./findings { Concern }
-import ./survey { ExaminedFamily }
+import ./findings { Concern, Finding }
+import ./survey { Member, Survey }
 
 // A tool may name a device or an account, and one colleague may have several.
 pub type Aliases { colleague_by_key: Map<Text, Text> }
@@ -47,23 +47,35 @@ pub fn Audience.is_concerned_by(self, lineage: Lineage) -> Bool {
 }
 
 // Returns the lists in order of name, with the nameless one last.
-pub fn worklists(examined: [ExaminedFamily], audience: Audience) -> List<Worklist> {
+pub fn worklists(found: Survey, audience: Audience) -> List<Worklist> {
   var lists = Map<Text?, Worklist>()
-  for family in examined {
-    for member in family.members {
-      lineage = member.lineage
-      if not audience.is_concerned_by(lineage) { continue }
-
-      name = lineage.who.map(who => audience.aliases.colleague(who))
-      edit list = lists.get_or_insert(name.map(each => unicode.name_key(each)), Worklist { name })
-      list.copy_count += 1
-      if member.finding is :needs_attention(concern) {
-        list.items.push(Item { path: member.path, lineage, concern })
-      }
-    }
+  for family in found.families {
+    for member in family.members { assign(edit lists, member, audience) }
   }
 
-  lists.entry_list()
-    .sorted_by(entry => (entry.key is none, entry.key else ""))
-    .map(entry => entry.value)
+  // A folder that couldn't be listed may hold anything, so it needs a person too.
+  for folder in found.copied_folders {
+    reason = folder.listing_failure else continue
+    finding: Finding = :needs_attention(:unreadable(reason))
+    assign(
+      edit lists,
+      Member { path: "{folder.path}/", lineage: folder.lineage, finding },
+      audience,
+    )
+  }
+
+  in_order = lists.entry_list().sorted_by(entry => (entry.key is none, entry.key else ""))
+  in_order.map(entry => entry.value)
+}
+
+fn assign(edit lists: Map<Text?, Worklist>, member: Member, audience: Audience) {
+  lineage = member.lineage
+  if not audience.is_concerned_by(lineage) { return }
+
+  name = lineage.who.map(who => audience.aliases.colleague(who))
+  edit list = lists.get_or_insert(name.map(each => unicode.name_key(each)), Worklist { name })
+  list.copy_count += 1
+  if member.finding is :needs_attention(concern) {
+    list.items.push(Item { path: member.path, lineage, concern })
+  }
 }

@@ -23,7 +23,11 @@ pub fn list(top: io.Folder, skipped: [Str]) -> Listing {
       :found(:folder) if skipped.has(path) => return :skip
       :found(:folder) => listing.folders.push(path)
       :found(_) => listing.files.push(path)
-      :failed(reason) => listing.gaps.push(Gap { path, reason: "{reason}" })
+      :failed(reason) => {
+        // A folder that can't even be examined fails without having been found.
+        if listing.folders.last() != path { listing.folders.push(path) }
+        listing.gaps.push(Gap { path, reason: "{reason}" })
+      }
       :leaving(..) => {}
     }
 

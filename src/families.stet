@@ -17,7 +17,7 @@ pub data Family { original: Text, members: List<Relative> }
 
 pub fn Lineage.is_copy(self) -> Bool { @conflicts > 0 }
 
-pub fn lineage_of(naming: [Pattern], path: Str) -> Lineage {
+fn lineage_of(naming: [Pattern], path: Str) -> Lineage {
   var lineage = Lineage {}, start = 0
   for name in path.split('/') {
     lineage = lineage.of_child(naming, path[..start + name.size])
@@ -41,22 +41,30 @@ fn Lineage.of_child(self, naming: [Pattern], path: Str) -> Lineage {
 }
 
 // The folder is "" for a name at the top.
-pub fn folder_and_name(path: Str) -> (Str, Str) {
+fn folder_and_name(path: Str) -> (Str, Str) {
   slash = path.find_last('/') else return ("", path)
   (path[..slash], path[slash + 1..])
+}
+
+// Returns those of `paths` that are conflict copies, or are inside one.
+pub fn copies_among(naming: [Pattern], paths: [Text]) -> List<Relative> {
+  var copies = List<Relative>(), folders = Map<Text, Lineage>()
+  for path in paths {
+    (folder, _) = folder_and_name(path)
+    above = folders.get_or_insert_by(folder, () => lineage_of(naming, folder))
+    lineage = above.of_child(naming, path)
+    if lineage.is_copy() { copies.push(Relative { path, lineage }) }
+  }
+
+  copies
 }
 
 // Returns a family for each original that has a copy among `files`, in order of their paths. A file
 // in a duplicated folder is a copy of the file at the same place in the original folder.
 pub fn group(naming: [Pattern], files: [Text]) -> List<Family> {
-  var members_by_original = Map<Text, List<Relative>>(), folders = Map<Text, Lineage>()
-  for path in files {
-    (folder, _) = folder_and_name(path)
-    lineage =
-      folders.get_or_insert_by(folder, () => lineage_of(naming, folder)).of_child(naming, path)
-    if lineage.is_copy() {
-      members_by_original.get_or_insert(lineage.original, []).push(Relative { path, lineage })
-    }
+  var members_by_original = Map<Text, List<Relative>>()
+  for member in copies_among(naming, files) {
+    members_by_original.get_or_insert(member.lineage.original, []).push(member)
   }
 
   for path in files {

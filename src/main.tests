@@ -1,5 +1,5 @@
 // These tests run the real main on a simulated machine.
-import server/scenarios { CommandResult, main_host, run_command }
+import server/scenarios { CommandResult, main_host, run_command, write_file }
 
 const survey_team = `team --pattern '{name} ({who} {number}){ext}'`
 
@@ -88,6 +88,60 @@ test "a copy that names nobody is shown to everybody" with scenarios {
       == CommandResult { exit_code: 1, stdout: expected }
     expect run_command(survey_team + ` -p '{name}~' --for Anne`).stdout
       .starts_with("No conflict copy names Anne. They name Ann.\n\n(no colleague named)")
+  })
+}
+
+const duplicated_site: [(Str, [u8])] = [
+  ("team/site/css/main", "a\nb\n"),
+  ("team/site/index", "home\n"),
+  ("team/site (Ann 1)/css/main", "b\n"),
+  ("team/site (Ann 1)/index", "home\n"),
+  ("team/site (Bo 1)/index", "home\n"),
+  ("team/site (Bo 1)/shop/cart", "cart\n"),
+  ("team/site (Bo 1)/shop/items/hat", "hat\n"),
+]
+
+test "a duplicated folder is summed up from its files" with scenarios {
+  expected = """
+    site/
+      site (Ann 1)/
+        holds nothing new: 1 identical, 1 covered, 0 kept
+      site (Bo 1)/
+        needs attention: 1 identical, 0 covered, 2 kept
+
+    site/css/main
+
+    """
+  with_files(duplicated_site, () => {
+    expect run_command("{survey_team} --families").stdout.starts_with(expected)
+  })
+}
+
+test "a folder of new files takes one entry, unless one of them is another's" with scenarios {
+  expected = """
+    Bo: 3 copies, 2 need attention
+      site (Bo 1)/shop/
+        no originals of its 2 files were found in site/shop/
+
+    """
+  with_files(duplicated_site, () => {
+    expect run_command("{survey_team} --for Bo").stdout == expected
+
+    write_file("team/site (Bo 1)/shop/cart (Cy 2)", "basket\n")
+    expect run_command("{survey_team} --for Bo").stdout.contains("  site (Bo 1)/shop/items/hat\n")
+    expect run_command("{survey_team} --for Cy").stdout.contains("  site (Bo 1)/shop/cart (Cy 2)\n")
+  })
+}
+
+test "a duplicated folder that wasn't all seen isn't called covered" with scenarios {
+  with_files(duplicated_site, () => {
+    locked = "team/site (Ann 1){each("", "/css", "/css/main")}"
+    main_host().edit_disk(disk => disk.denied = [locked])
+    outcome = run_command("{survey_team} --families")
+    expect outcome.exit_code == 3
+    expect outcome.stdout.contains("  site (Ann 1)/\n    couldn't all be read")
+    expect run_command("{survey_team} --for Ann").stdout
+      .contains("couldn't be read: access is denied")
   })
 }
 

@@ -2,16 +2,19 @@
 import system
 import ./colleagues { Audience, Worklist }
 import ./findings { Concern }
+import ./folders { Summaries, Summary }
 import ./survey { ExaminedFamily, Survey }
 
 pub type View = by_colleague | by_family
 
 pub fn text(found: Survey, view: View, audience: Audience) -> Text {
+  summaries = folders.summarize(found)
   var sections = List<Text>()
   if unknown_reader_section(found, audience) is some(section) { sections.push(section) }
   sections.append(match view {
-    :by_colleague => colleagues.worklists(found.families, audience).map(worklist_section)
-    :by_family => family_sections(found, audience)
+    :by_colleague =>
+      colleagues.worklists(found, audience).map(list => worklist_section(list, summaries))
+    :by_family => folder_sections(summaries, audience) + family_sections(found, audience)
   })
 
   if sections.is_empty() { "No conflict copies were found.\n" } else { sections.join("\n") }
@@ -20,25 +23,58 @@ pub fn text(found: Survey, view: View, audience: Audience) -> Text {
 // This gives the names that were found, so that a misspelled one isn't taken for good news.
 fn unknown_reader_section(found: Survey, audience: Audience) -> Text? {
   reader = try audience.reader
-  if colleagues.worklists(found.families, audience).any(list => list.name is not none) {
-    return none
-  }
+  if colleagues.worklists(found, audience).any(list => list.name is not none) { return none }
 
   everyone = Audience { ..audience, reader: none }
-  names = colleagues.worklists(found.families, everyone).filter_map(list => list.name)
+  names = colleagues.worklists(found, everyone).filter_map(list => list.name)
   if names.is_empty() { return none }
   "No conflict copy names {shown(reader)}. They name {shown(names.join(", "))}.\n"
 }
 
-fn worklist_section(list: Worklist) -> Text {
+fn worklist_section(list: Worklist, summaries: Summaries) -> Text {
   title = shown(list.name else "(no colleague named)")
   copies = list.copy_count.with_noun("copy", "copies")
   var section = "{title}: {copies}, {list.items.size.with_noun("needs", "need")} attention\n"
+  var listed_folders = Set<Text>()
   for item in list.items.sorted_by(item => item.path[..]) {
-    section.add(entry(item.path, explain(item.concern, item.lineage.original)))
+    if summaries.new_folder_around(item.path) is some(folder) {
+      if listed_folders.add(folder.path) { section.add(new_folder_entry(folder)) }
+    } else {
+      section.add(entry(item.path, explain(item.concern, item.lineage.original)))
+    }
   }
 
   section
+}
+
+fn new_folder_entry(folder: Summary) -> Text {
+  original = shown(folder.lineage.original)
+  entry("{folder.path}/", "no originals of its {folder.new_files} files were found in {original}/")
+}
+
+fn folder_sections(summaries: Summaries, audience: Audience) -> List<Text> {
+  var sections = Map<Text, Text>()
+  for _, folder in summaries.by_path {
+    if folder.is_duplicate() and audience.is_concerned_by(folder.lineage) {
+      original = folder.lineage.original
+      sections.get_or_insert(original, "{shown(original)}/\n").add(folder_entry(folder))
+    }
+  }
+
+  sections.values().sorted()
+}
+
+fn folder_entry(folder: Summary) -> Text {
+  state = if folder.is_covered() {
+    "holds nothing new"
+  } else if folder.has_gap {
+    "couldn't all be read"
+  } else {
+    "needs attention"
+  }
+
+  counts = "{folder.identical} identical, {folder.covered} covered, {folder.need_attention} kept"
+  entry("{folder.path}/", "{state}: {counts}")
 }
 
 fn family_sections(found: Survey, audience: Audience) -> List<Text> {

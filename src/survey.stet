@@ -8,7 +8,13 @@ import ./patterns { Pattern }
 
 pub data Member { path: Text, lineage: Lineage, finding: Finding }
 pub data ExaminedFamily { original: Text, members: List<Member> }
-pub data Survey { families: List<ExaminedFamily>, gaps: List<Gap> }
+pub data CopiedFolder { path: Text, lineage: Lineage, listing_failure: Text? }
+
+pub data Survey {
+  families: List<ExaminedFamily>,
+  copied_folders: List<CopiedFolder>,  // the duplicated folders, and every folder inside one
+  gaps: List<Gap>,
+}
 
 pub fn run(folder: Path, naming: [Pattern], skipped: [Str]) -> Survey {
   top = io.Folder.open_to_read(folder)
@@ -21,7 +27,16 @@ pub fn run(folder: Path, naming: [Pattern], skipped: [Str]) -> Survey {
     gaps.extend(unread)
   }
 
-  Survey { families: examined, gaps }
+  Survey { families: examined, copied_folders: copied_folders(naming, listing), gaps }
+}
+
+fn copied_folders(naming: [Pattern], listing: disk.Listing) -> List<CopiedFolder> {
+  failures = Map.of(listing.gaps, gap => (gap.path, gap.reason))
+  families.copies_among(naming, listing.folders).map(folder => CopiedFolder {
+    path: folder.path,
+    lineage: folder.lineage,
+    listing_failure: failures.get(folder.path),
+  })
 }
 
 // Also returns the members that couldn't be read.
