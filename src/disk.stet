@@ -15,7 +15,7 @@ pub data Gap { path: Text, reason: Text }
 pub data Listing { files: List<Text> = [], folders: List<Text> = [], gaps: List<Gap> = [] }
 
 // `skipped` names folders at the top that are left out.
-pub fn list(top: io.Folder, skipped: [Str]) -> Listing {
+pub fn list(top: io.Folder, skipped: [Text]) -> Listing {
   var listing = Listing {}
   file_trees.walk_in(top, entry => {
     path = system.decode_file_name(entry.relative_path)

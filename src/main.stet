@@ -6,6 +6,7 @@ import ./colleagues { Aliases, Audience }
 import ./patterns { Pattern }
 import ./report { shown }
 import ./survey { Survey }
+import ./tools { Tool }
 
 // **Read only.** The survey changes no file.
 claim never uses files except [files.read]
@@ -14,17 +15,16 @@ claim never uses files except [files.read]
 // work found nowhere else. It changes nothing.
 data Options {
   folder: cli.File,
+  tools: List<Tool>,     // use this tool's naming patterns
   patterns: List<Text>,  // how copies are named, as in '{name} ({who} {date}){ext}'
   aliases: List<Text>,   // give a device's or an account's copies to this colleague
   reader: Text?,         // report to one colleague only
   families: Bool,        // show every copy by family, in place of the colleagues' lists
-} where not patterns.is_empty(), "say how copies are named, with --pattern"
+} where tools.size + patterns.size > 0, "say how copies are named, with --tool or --pattern"
 
 Options is cli.Cli {
-  folder as "FOLDER",
-  patterns as "-p --pattern PATTERN",
-  aliases as "--alias DEVICE=NAME",
-  reader as "--for NAME"
+  folder as "FOLDER", tools as "-t --tool"
+  patterns as "-p --pattern PATTERN", aliases as "--alias DEVICE=NAME", reader as "--for NAME"
 }
 
 table Outcome     | exit_code: u8 {
@@ -46,9 +46,10 @@ fn main() -> u8 {
 }
 
 fn run(options: Options) -> Outcome {
-  naming = options.patterns.map(parse_pattern)
+  naming = options.patterns.map(parse_pattern) + options.tools.flat_map(tool => tool.naming())
+  skipped = options.tools.flat_map(tool => tool.private_folders())
   audience = Audience { aliases: parse_aliases(options.aliases), reader: options.reader }
-  found = survey.run(options.folder.path(), naming, []) catch e {
+  found = survey.run(options.folder.path(), naming, skipped) catch e {
     fail Failure { message: e.unquoted() }
   }
 

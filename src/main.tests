@@ -145,6 +145,16 @@ test "a duplicated folder that wasn't all seen isn't called covered" with scenar
   })
 }
 
+test "a tool brings its patterns, and its own folder is left out" with scenarios {
+  name = "a.sync-conflict-20270102-093000-K7XQ2LM.c"
+  with_files([("team/a.c", "x")], () => {
+    write_file("team/{name}", "x")
+    write_file("team/.stversions/{name}", "y")
+    expect run_command("team --tool syncthing --alias K7XQ2LM=Ann")
+      == CommandResult { stdout: "Ann: 1 copy, 0 need attention\n" }
+  })
+}
+
 test "a folder with no copies is all clear" with scenarios {
   with_files([("team/a", "")], () => {
     expect run_command(survey_team) == CommandResult { stdout: "No conflict copies were found.\n" }

@@ -46,7 +46,8 @@ pub fn match_latest(patterns: [Pattern], name: Str) -> Match? {
     matches = patterns.filter_map(pattern => pattern.match_name(name, pairs_brackets))
 
     // A pattern that removes more has swallowed an earlier conflict too.
-    if matches.min_by(each => -each.source.size) is some(latest) { return latest }
+    best = matches.min_by(each => (-each.source.size, each.who is none))
+    if best is not none { return best }
   }
 
   none

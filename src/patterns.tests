@@ -41,7 +41,8 @@ test "only the latest conflict is undone" {
     == Match { source: "a~Ann", who: none }
 }
 
-test "of patterns that remove as much, the first wins" {
+test "of patterns that remove as much, one that names a colleague wins" {
+  expect match_latest([parse(`{name}~{any}`), parse(`{name}~{who}`)], "a~Ann")?.who == "Ann"
   expect match_latest([parse(`{name}~{who}`), parse(`{name}~{any}`)], "a~Ann")?.who == "Ann"
 }
 

@@ -16,7 +16,7 @@ pub data Survey {
   gaps: List<Gap>,
 }
 
-pub fn run(folder: Path, naming: [Pattern], skipped: [Str]) -> Survey {
+pub fn run(folder: Path, naming: [Pattern], skipped: [Text]) -> Survey {
   top = io.Folder.open_to_read(folder)
   listing = disk.list(top, skipped)
   grouped = families.group(naming, listing.files)
