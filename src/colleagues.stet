@@ -15,7 +15,7 @@ pub table AliasProblem | message: Str {
 // Who a report is for. It's for everyone if `reader` is none.
 pub data Audience { aliases: Aliases, reader: Text? }
 
-pub data Item { path: Text, lineage: Lineage, concern: Concern }
+pub data Item { path: Text, lineage: Lineage, concern: Concern, dependents: Int }
 
 // `name` is none for the copies whose names give no colleague.
 pub data Worklist { name: Text?, copy_count: Int = 0, items: List<Item> = [] }
@@ -76,6 +76,6 @@ fn assign(edit lists: Map<Text?, Worklist>, member: Member, audience: Audience) 
   edit list = lists.get_or_insert(name.map(each => unicode.name_key(each)), Worklist { name })
   list.copy_count += 1
   if member.finding is :needs_attention(concern) {
-    list.items.push(Item { path: member.path, lineage, concern })
+    list.items.push(Item { path: member.path, lineage, concern, dependents: member.dependents })
   }
 }

@@ -11,6 +11,7 @@ pub data Summary {
   need_attention: Int = 0,
   // those that need attention, and have no original and no conflict of their own
   new_files: Int = 0,
+  dependents: Int = 0,
   has_gap: Bool = false,
 }
 
@@ -40,6 +41,7 @@ pub fn summarize(found: Survey) -> Summaries {
 }
 
 fn Summary.add(edit self, member: Member) {
+  @dependents += member.dependents
   match member.finding {
     :original => panic("everything in a duplicated folder is a copy")
     :identical(_) => @identical += 1

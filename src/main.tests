@@ -49,6 +49,7 @@ test "each colleague gets a list of their copies that need attention" with scena
     Cy: 1 copy, 1 needs attention
       plan (Bo 2) (Cy 3).txt
         diverges from plan.txt: 2 new lines, starting at line 2
+        also holds the work of 1 other copy
 
     """
   with_files(plans, () => {

@@ -41,6 +41,7 @@ fn worklist_section(list: Worklist, summaries: Summaries) -> Text {
       if listed_folders.add(folder.path) { section.add(new_folder_entry(folder)) }
     } else {
       section.add(entry(item.path, explain(item.concern, item.lineage.original)))
+      section.add(dependents_warning(item.dependents))
     }
   }
 
@@ -50,6 +51,13 @@ fn worklist_section(list: Worklist, summaries: Summaries) -> Text {
 fn new_folder_entry(folder: Summary) -> Text {
   original = shown(folder.lineage.original)
   entry("{folder.path}/", "no originals of its {folder.new_files} files were found in {original}/")
+    + dependents_warning(folder.dependents)
+}
+
+// Other colleagues aren't asked about their copies because of this one, so its owner has to know.
+fn dependents_warning(count: Int) -> Text {
+  if count == 0 { return "" }
+  "    also holds the work of {count.with_noun("other copy", "other copies")}\n"
 }
 
 fn folder_sections(summaries: Summaries, audience: Audience) -> List<Text> {

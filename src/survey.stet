@@ -6,7 +6,9 @@ import ./families { Family, Lineage }
 import ./findings { Finding }
 import ./patterns { Pattern }
 
-pub data Member { path: Text, lineage: Lineage, finding: Finding }
+// `dependents` counts the copies that can be given up because this member is kept.
+pub data Member { path: Text, lineage: Lineage, finding: Finding, dependents: Int = 0 }
+
 pub data ExaminedFamily { original: Text, members: List<Member> }
 pub data CopiedFolder { path: Text, lineage: Lineage, listing_failure: Text? }
 
@@ -46,7 +48,14 @@ fn examine(top: io.Folder, family: Family) -> (ExaminedFamily, List<Gap>) {
 
   var members = List<Member>(), unread = List<Gap>()
   for at, member in family.members {
-    members.push(Member { path: member.path, lineage: member.lineage, finding: found[at] })
+    dependents = found.count(other => other == :identical(at) or other == :covered(at))
+    members.push(Member {
+      path: member.path,
+      lineage: member.lineage,
+      finding: found[at],
+      dependents,
+    })
+
     if contents[at] is :unreadable(reason) { unread.push(Gap { path: member.path, reason }) }
   }
 
