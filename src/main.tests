@@ -1,4 +1,5 @@
 // These tests run the real main on a simulated machine.
+import sim
 import server/scenarios { CommandResult, main_host, run_command, write_file }
 
 const survey_team = `team --pattern '{name} ({who} {number}){ext}'`
@@ -184,5 +185,43 @@ test "a wrong command line is refused" with scenarios {
 
     expect run_command(`nowhere -p '{name}~'`)
       == CommandResult { exit_code: 2, stderr: "conflicts: nowhere: no such file or folder\n" }
+  })
+}
+
+// The copy never has the original's contents at the same moment, but a survey that mixed the old
+// original with the new copy would call them identical.
+test "files that change during the survey aren't compared across the change" with scenarios {
+  with_files([("team/a", "1\n"), ("team/a (Ann 1)", "2\n")], () => {
+    operation = each(1..=60)
+    (outcome, change) = sim.pause_at_file_operation(
+      operation,
+      1m,
+      () => run_command(survey_team),
+      _ => {
+        write_file("team/a", "3\n")
+        write_file("team/a (Ann 1)", "1\n")
+      },
+    )
+
+    if operation == 60 { expect change is none }  // So no operation was left out.
+    expect outcome.stdout.starts_with("Ann: 1 copy, 1 needs attention\n")
+  })
+}
+
+test "whichever disk call fails, new work is never reported as all clear" with scenarios {
+  with_files([("team/d/a", "1\n"), ("team/d (Ann 1)/a", "1\n2\n")], () => {
+    call = each(0..=80)
+    main_host().edit_disk(disk => disk.failing_calls = [call])
+    outcome = run_command("{survey_team} --families")
+    expect not outcome.stdout.contains("holds nothing new")
+      and not outcome.stdout.contains("covered by")
+    expect if outcome.stderr.is_empty() {
+      outcome.exit_code == 1
+    } else {
+      outcome.exit_code is 2 | 3
+    }
+
+    if call == 0 { expect outcome.exit_code == 2 }
+    if call == 80 { expect outcome.exit_code == 1 }  // So no call was left out.
   })
 }
