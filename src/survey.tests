@@ -1,0 +1,107 @@
+// These check whole surveys of generated folders against the rules, with a model that knows how
+// each file was made and so never parses a name.
+import file_details
+import system { FakeDisk, FileTime }
+import ./colleagues { Aliases, Audience }
+import ./folders
+
+with Fs, Disk, FileInfo, FileControl = FakeDisk.new()
+
+table Mark    | text: Str         | who: Str? {
+  unmarked    | ""                | none
+  ann_early   | " (Ann 1)"        | "Ann"
+  ann_late    | " (Ann 9)"        | "Ann"
+  bo          | " (Bo 5)"         | "Bo"
+  ann_then_bo | " (Ann 1) (Bo 5)" | "Bo"
+}
+
+table Line | text: Str {
+  one      | "one\n"
+  two      | "two\n"
+  three    | "three\n"
+}
+
+type Body = List<Line> where it.size <= 4
+data Planted { folder: Mark, is_second_family: Bool, mark: Mark, body: Body, is_binary: Bool }
+
+fn Planted.path(self) -> Text {
+  "d{@folder.text}/{if @is_second_family { "b" } else { "a" }}{@mark.text}.c"
+}
+
+fn Planted.who(self) -> Str? { @mark.who else @folder.who }
+
+// This tries every way of striking out lines.
+fn Planted.has_work_of(self, other: Planted) -> Bool {
+  if @is_second_family != other.is_second_family or @is_binary != other.is_binary { return false }
+  if @is_binary { return @body == other.body }
+
+  var remainders: List<List<Line>> = [[]]
+  for line in @body {
+    remainders.append(remainders.map(remainder => remainder + [line]))
+  }
+
+  remainders.has(other.body)
+}
+
+// Returns the files by path. Of two with the same path, the later one stays.
+fn plant(files: [Planted]) -> Map<Text, Planted> {
+  io.make_folders("team")
+  var by_path = Map<Text, Planted>()
+  for file in files {
+    header = if file.is_binary { "\0\n" } else { "" }
+    Fs.write_file("team/{file.path()}", header + file.body.map(line => line.text).join(""))
+    by_path[file.path()] = file
+  }
+
+  by_path
+}
+
+fn survey_team() -> Survey {
+  run("team", [patterns.parse(`{name} ({who} {number}){ext}`)], [])
+}
+
+// Each path that's on a list, with the name on that list.
+fn listed(found: Survey) -> List<(Text, Text?)> {
+  lists = colleagues.worklists(found, Audience { aliases: Aliases.new(), reader: none })
+  lists.flat_map(list => list.items.map(item => (item.path, list.name)))
+}
+
+test "the originals and the listed copies hold all the work, with none to spare" (
+  files: List<Planted>,
+) {
+  planted = plant(files)
+  entries = listed(survey_team())
+  kept = planted.values()
+    .filter(file => file.who() is none or entries.any(entry => entry.0 == file.path()))
+  for _, file in planted { expect kept.any(keeper => keeper.has_work_of(file)) }
+
+  for (path, name) in entries {
+    file = try planted.get(path)
+    expect name is some(colleague) and file.who() == colleague[..]
+    expect entries.count(entry => entry.0 == path) == 1
+    expect kept.count(keeper => keeper.has_work_of(file)) == 1  // Only the file itself.
+  }
+}
+
+test "a duplicated folder is covered just when nothing in it is listed" (files: List<Planted>) {
+  _ = plant(files)
+  found = survey_team()
+  entries = listed(found)
+  summaries = folders.summarize(found)
+  for file in files.filter(each => each.folder != :unmarked) {
+    folder = "d{file.folder.text}"
+    expect (try summaries.by_path.get(folder)).is_covered()
+      == not entries.any(entry => entry.0.starts_with("{folder}/"))
+  }
+}
+
+test "the files' times make no difference" (timed: List<(Planted, u32)>) {
+  _ = plant(timed.map(each => each.0))
+  before = survey_team()
+  team = io.Folder.open_to_edit("team")
+  for (file, seconds) in timed {
+    file_details.set_metadata(team, file.path(), modified: FileTime.from_seconds(seconds))
+  }
+
+  expect survey_team() == before
+}
