@@ -15,7 +15,6 @@ pub fn appear_in_order(part: [Str], whole: [Str]) -> Bool {
 
   var found = 0
   for at, line in whole {
-    invariant 0 <= found <= part.size
     invariant is_subsequence(part, whole) == is_subsequence(part[found..], whole[at..])
 
     if found == part.size { return true }

@@ -60,7 +60,6 @@ pub fn judge(family: [Content], has_original: Bool) -> List<Verdict> {
   order = judging_order(lines_of, has_original)
   var verdicts = List.filled(family.size, Verdict.kept), keepers = List<Size>()
   for turn, member in order {
-    invariant verdicts.size == family.size
     invariant every keeper in keepers {
       keeper < family.size and verdicts[keeper] == :kept and order[..turn].has(keeper)
     }
@@ -70,7 +69,6 @@ pub fn judge(family: [Content], has_original: Bool) -> List<Verdict> {
     }
 
     invariant every each in 0..family.size { is_justified(family, keepers, each, verdicts[each]) }
-    invariant verdicts[order[0]] == :kept
     invariant every later in 0..turn {
       every earlier in 0..later {
         if verdicts[order[earlier]] == :kept and verdicts[order[later]] == :kept {
@@ -79,11 +77,12 @@ pub fn judge(family: [Content], has_original: Bool) -> List<Verdict> {
       }
     }
 
-    prove not keepers.has(member)
     verdicts[member] = judge_member(family, lines_of, keepers, member)
     if verdicts[member] == :kept { keepers.push(member) }
   }
 
+  // The loop rules out an earlier keeper covering a later one. A later one has no more lines, so it
+  // could only cover an earlier copy that covers it too.
   prove every later in 0..order.size {
     every earlier in 0..later {
       if verdicts[order[earlier]] == :kept and verdicts[order[later]] == :kept {
@@ -128,9 +127,7 @@ fn judging_order(lines_of: [List<Str>], has_original: Bool) -> List<Size> {
   }
 
   var order = List.filled_by(lines_of.size, member => Size(member))
-  prove every member in 0..lines_of.size { order[member] == member and order.has(member) }
   order.sort_by(member => (not (has_original and member == 0), -lines_of[member].size))
-  prove order.has(0)
   order
 }
 
