@@ -1,8 +1,8 @@
 // Shares the copies out among the colleagues that their names give.
 import unicode
 import ./families { Lineage }
-import ./findings { Concern, Finding }
-import ./survey { Member, Survey }
+import ./findings { Concern }
+import ./survey { Survey }
 
 // A tool may name a device or an account, and one colleague may have several.
 pub type Aliases { colleague_by_key: Map<Text, Text> }
@@ -15,7 +15,7 @@ pub table AliasProblem | message: Str {
 // Who a report is for. It's for everyone if `reader` is none.
 pub data Audience { aliases: Aliases, reader: Text? }
 
-pub data Item { path: Text, lineage: Lineage, concern: Concern, dependents: Int }
+pub data Item { path: Text, lineage: Lineage, concern: Concern, dependents: Int = 0 }
 
 // `name` is none for the copies whose names give no colleague.
 pub data Worklist { name: Text?, copy_count: Int = 0, items: List<Item> = [] }
@@ -50,32 +50,36 @@ pub fn Audience.is_concerned_by(self, lineage: Lineage) -> Bool {
 pub fn worklists(found: Survey, audience: Audience) -> List<Worklist> {
   var lists = Map<Text?, Worklist>()
   for family in found.families {
-    for member in family.members { assign(edit lists, member, audience) }
+    for member in family.members {
+      lineage = member.lineage
+      if not audience.is_concerned_by(lineage) { continue }
+
+      edit list = list_for(edit lists, audience.aliases, lineage)
+      list.copy_count += 1
+      if member.finding is :needs_attention(concern) {
+        list.items.push(Item { path: member.path, lineage, concern, dependents: member.dependents })
+      }
+    }
   }
 
-  // A folder that couldn't be listed may hold anything, so it needs a person too.
   for folder in found.copied_folders {
-    reason = folder.listing_failure else continue
-    finding: Finding = :needs_attention(:unreadable(reason))
-    assign(
-      edit lists,
-      Member { path: "{folder.path}/", lineage: folder.lineage, finding },
-      audience,
-    )
+    lineage = folder.lineage
+    if not audience.is_concerned_by(lineage) { continue }
+
+    // Even an empty folder gives its colleague a list. One that couldn't be listed may hold
+    // anything.
+    edit list = list_for(edit lists, audience.aliases, lineage)
+    if folder.listing_failure is some(reason) {
+      list.copy_count += 1
+      list.items.push(Item { path: "{folder.path}/", lineage, concern: :unreadable(reason) })
+    }
   }
 
   in_order = lists.entry_list().sorted_by(entry => (entry.key is none, entry.key else ""))
   in_order.map(entry => entry.value)
 }
 
-fn assign(edit lists: Map<Text?, Worklist>, member: Member, audience: Audience) {
-  lineage = member.lineage
-  if not audience.is_concerned_by(lineage) { return }
-
-  name = lineage.who.map(who => audience.aliases.colleague(who))
-  edit list = lists.get_or_insert(name.map(each => unicode.name_key(each)), Worklist { name })
-  list.copy_count += 1
-  if member.finding is :needs_attention(concern) {
-    list.items.push(Item { path: member.path, lineage, concern, dependents: member.dependents })
-  }
+fn list_for(edit lists: Map<Text?, Worklist>, aliases: Aliases, lineage: Lineage) -> edit Worklist {
+  name = lineage.who.map(who => aliases.colleague(who))
+  lists.get_or_insert(name.map(each => unicode.name_key(each)), Worklist { name })
 }

@@ -147,6 +147,15 @@ test "a duplicated folder that wasn't all seen isn't called covered" with scenar
   })
 }
 
+test "an empty duplicated folder is reported, and needs nobody" with scenarios {
+  with_files([("team/d/a", "")], () => {
+    main_host().edit_disk(disk => disk.folders["team/d (Ann 1)"] = true)
+    expect run_command(survey_team) == CommandResult { stdout: "Ann: 0 copies, 0 need attention\n" }
+    expect run_command("{survey_team} --for Ann --families").stdout
+      == "d/\n  d (Ann 1)/\n    holds nothing new: 0 identical, 0 covered, 0 kept\n"
+  })
+}
+
 test "a tool brings its patterns, and its own folder is left out" with scenarios {
   name = "a.sync-conflict-20270102-093000-K7XQ2LM.c"
   with_files([("team/a.c", "x")], () => {

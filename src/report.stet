@@ -121,7 +121,10 @@ fn explain(concern: Concern, original_path: Str) -> Text {
     :no_original => "no original was found at {original}"
     :unreadable_original => "its original, {original}, couldn't be read"
     :extends(added) => "has all of {original}, and {added.with_noun("more line", "more lines")}"
-    :diverges(count, first) => "diverges from {original}: {count.with_noun("new line", "new lines")}, starting at line {first}"
+    :diverges(count, first) => {
+      new_lines = count.with_noun("new line", "new lines")
+      "diverges from {original}: {new_lines}, starting at line {first}"
+    }
     :rearranged => "reorders or repeats lines of {original}"
     :binary => "differs from {original}, and they aren't both text"
     :not_regular => "may differ from {original}, and they aren't both regular files"
