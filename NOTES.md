@@ -15,3 +15,17 @@
 5. Every copy that needs attention is on one colleague's list, and I'm not asked about a copy whose work is all in another kept one.
 6. A duplicated folder is called covered only if everything in it was seen, and none of it needs attention.
 7. The survey changes none of our files.
+
+## Other rules
+- A copy belongs to the colleague of the latest conflict in its own name, or, if its name has none, in that of the nearest duplicated folder around it. "Latest" goes by position in the name, and never by date.
+- Colleagues' names are compared without regard to case or how accents are encoded. File names and patterns are compared exactly.
+- Of copies that hold the same work, the one with the fewest conflicts in its path is kept, then the first by colleague's name, and then the first by a digest of its path. Every machine makes the same choice.
+- A family without an original still needs a person, even if its only copy is empty. A lone copy isn't opened.
+- A folder of several files that all lack originals takes one entry on its colleague's list.
+- An empty file is text with no lines, so any kept text covers it. An empty folder holds no work.
+- Only contents are compared, and not permissions, owners or extended attributes.
+- A symbolic link inside the folder is never followed, and is identical only to a link with the same target. A pipe, a socket or a device is never opened, and is identical to nothing.
+- A file counts as unreadable if it changes while its family is read, or if a program has it open for writing. Linux reveals the latter only on a local disk, to the file's owner or root.
+- `--tool` leaves out that tool's store of old files at the top of the folder, which is .dropbox.cache or .stversions.
+- A name that's nothing but a conflict's mark isn't a copy.
+- In a report, a name's control characters and invalid bytes are written as `\xNN`, and a backslash as `\\`.
