@@ -1,5 +1,6 @@
 // Groups conflict copies with their originals, from their paths alone.
 import sha256
+import unicode
 import ./patterns { Pattern, match_latest }
 
 // What the names along a path say about where it came from.
@@ -8,7 +9,15 @@ pub data Lineage {
   conflicts: Size = 0,     // how many were undone
   latest_copy: Text = "",  // the path as far as its last name that marks a conflict
   who: Text? = none,       // the colleague that the latest conflict in that name gives
+  // each conflict's mark without its times, and how deep in the path it is
+  timeless_marks: Text = "",
 }
+
+// Of members that hold the same work, the one with the least of these is kept. It has no clock
+// time.
+pub data Precedence { conflicts: Size, colleague: Text = "", timeless_marks: Text = "" }
+
+pub Precedence is Ordered
 
 pub data Relative { path: Text, lineage: Lineage }
 
@@ -16,6 +25,11 @@ pub data Relative { path: Text, lineage: Lineage }
 pub data Family { original: Text, members: List<Relative> }
 
 pub fn Lineage.is_copy(self) -> Bool { @conflicts > 0 }
+
+pub fn Lineage.precedence(self) -> Precedence {
+  colleague = unicode.name_key(@who else "")
+  Precedence { conflicts: @conflicts, colleague, timeless_marks: @timeless_marks }
+}
 
 fn lineage_of(naming: [Pattern], path: Str) -> Lineage {
   var lineage = Lineage {}, start = 0
@@ -33,6 +47,7 @@ fn Lineage.of_child(self, naming: [Pattern], path: Str) -> Lineage {
   while match_latest(naming, name) is some(undone) and not undone.source.is_empty() {
     if child.conflicts == @conflicts { (child.latest_copy, child.who) = (path, undone.who) }
     child.conflicts += 1
+    child.timeless_marks.add("{path.count("/")} {undone.timeless_mark}/")
     name = undone.source
   }
 
@@ -73,22 +88,25 @@ pub fn group(naming: [Pattern], files: [Text]) -> List<Family> {
     }
   }
 
-  var found = members_by_original.map((original, members) => Family {
-    original,
-    members: members.sorted_by(precedence),
-  })
+  var found = members_by_original.map((original, members) => Family { original, members })
+  for edit family in found {
+    family.members.sort_with((a, b) => a.lineage.comes_before(b.lineage))
+  }
 
   found.sort_by(family => family.original[..])
   found
 }
 
-// Of members that hold the same work, the one that sorts first by this is kept.
-//
-// Names have dates in them, so sorting by name would always favor the oldest. A digest favors no
-// date, and is the same on every colleague's machine, so two people never each give up the copy
-// that the other relies on. It's the digest of `latest_copy`, so that the files of a duplicated
-// folder all win or all lose.
-fn precedence(member: Relative) -> (Size, Text, List<u8>) {
-  lineage = member.lineage
-  (lineage.conflicts, lineage.who else "", copy sha256.sha256(lineage.latest_copy)[..])
+fn Lineage.comes_before(self, other: Lineage) -> Bool {
+  (own, others) = (@precedence(), other.precedence())
+  if own == others { @lots() < other.lots() } else { own < others }
+}
+
+// Orders copies whose marks differ only in their times. Sorting by name would always favor the
+// oldest. A digest favors no date, and is the same on every colleague's machine, so two people
+// never each give up the copy that the other relies on. Each number has its own digest, so that one
+// which both names have can't sway the order. They're taken from `latest_copy`, so that the files
+// of a duplicated folder all win or all lose.
+fn Lineage.lots(self) -> List<List<u8>> {
+  @latest_copy.bytes.chunks_by(byte => byte.is_digit()).map(run => copy sha256.sha256(run)[..])
 }

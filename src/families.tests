@@ -1,4 +1,5 @@
 import random
+import ./tools { Tool }
 
 const short_naming: List<Pattern> = [
   patterns.parse(`{name} ({who} {number}){ext}`) catch _ { panic("bad pattern") },
@@ -33,6 +34,7 @@ test "a copy belongs to whoever had the latest conflict in its innermost marked 
     conflicts: 3,
     latest_copy: "d (Ann 9)/e (Bo 8) (Cy 1)",
     who: "Cy",
+    timeless_marks: "0 Ann 09 1 ( )/1 Cy 01 1 ( )/1 Bo 08 1 ( )/",
   }
 }
 
@@ -40,6 +42,40 @@ test "the times in two colleagues' names don't order their copies" (ann: u32, bo
   naming = [patterns.parse(`{name} {number} {who}`)]
   families = group(naming, ["a {bo} Bo", "a {ann} Ann"])
   expect families[0].members[0].path == "a {ann} Ann"
+}
+
+fn is_in_order(tool: Tool, paths: List<Text>) -> Bool {
+  group(tool.naming(), paths.reversed())[0].members.map(member => member.path) == paths
+}
+
+test "a colleague's numbered copies are in the same order on any dates" {
+  (first, second) = each(("", " 1"), (" 1", " 2"), (" 9", " 10"), ("", " (1)"), (" (1)", " (2)"))
+  expect is_in_order(:dropbox, [
+    "p (Ann's conflicted copy 2027-01-0{each(1..=4)}{first}).txt",
+    "p (Ann's conflicted copy 2027-01-0{each(1..=4)}{second}).txt",
+  ])
+}
+
+test "where a mark is, or whose an earlier one was, orders copies on any dates" {
+  (day, other_day) = (each(101..=104), each(101..=104))
+  for paths in [
+    ["d (Ann {day})/a", "d/a (Ann {other_day})"],
+    ["a (Ann {day}) (Cy 100)", "a (Bo {other_day}) (Cy 100)"],
+  ] {
+    expect grouped(paths.reversed())[0].1 == paths
+  }
+}
+
+test "a date that two copies share doesn't order them, even if only a time tells them apart" {
+  orders = [1, 2, 3, 4, 5, 6, 7, 8, 9].map(day => is_in_order(:nextcloud, [
+    "p (conflicted copy 2027-01-0{day} 093000)",
+    "p (conflicted copy 2027-01-0{day} 101500)",
+  ]))
+  expect Set.of(orders).size == 1
+}
+
+test "colleagues are in order whatever the case of their names" {
+  expect grouped(["a (Bo 1)", "a (ann 1)"]) == [("a", ["a (ann 1)", "a (Bo 1)"])]
 }
 
 test "of one colleague's copies, neither the older nor the newer is favored" {

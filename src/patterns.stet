@@ -16,7 +16,11 @@ pub table Problem     | message: Str {
 }
 
 // What the name of a conflict copy says. Its `source` may be a conflict copy too.
-pub data Match { source: Text, who: Text? }
+pub data Match {
+  source: Text,
+  who: Text?,
+  timeless_mark: Text,  // what tells this conflict from another, apart from when it happened
+}
 
 pub fn parse(text: Str) -> Pattern {
   if text.has('/') { fail Problem.has_slash }
@@ -45,8 +49,9 @@ pub fn match_latest(patterns: [Pattern], name: Str) -> Match? {
   for pairs_brackets in [true, false] {
     matches = patterns.filter_map(pattern => pattern.match_name(name, pairs_brackets))
 
-    // A pattern that removes more has swallowed an earlier conflict too.
-    best = matches.min_by(each => (-each.source.size, each.who is none))
+    // A pattern that removes more has swallowed an earlier conflict too. The mark settles a tie, so
+    // that the order of the patterns doesn't.
+    best = matches.min_by(each => (-each.source.size, each.who is none, each.timeless_mark[..]))
     if best is not none { return best }
   }
 
@@ -60,7 +65,8 @@ fn Pattern.match_name(self, name: Str, pairs_brackets: Bool) -> Match? {
   for stem_size in @stem_sizes(name) {
     var search = Search { pieces: @pieces, stem: name[..stem_size], pairs_brackets }
     if search.matches_from(0, 0) {
-      return Match { source: search.name + name[stem_size..], who: search.who }
+      source = search.name + name[stem_size..]
+      return Match { source, who: search.who, timeless_mark: search.timeless_mark() }
     }
   }
 
@@ -86,6 +92,31 @@ type Search {
   dead_ends: Set<(Size, Size)> = Set(),
   name: Text = "",
   who: Text? = none,
+  stamp: Text = "",  // what `{date}`, `{number}` and `{any}` matched, with spaces between
+}
+
+// Any part of the stamp but its counter may be a clock time, so the rest only has its words
+// counted.
+fn Search.timeless_mark(self) -> Text {
+  words = @stamp.words().list()
+  var mark = "{@who else ""} {counter_in(words).zero_pad(2)} {words.size}"
+  for piece in @pieces {
+    if piece is :literal(text) { mark.add(text) }
+  }
+
+  mark
+}
+
+// A tool numbers a copy whose name is taken, as in "2027-01-02 1" or "2027-01-02 09.30 (1)". In
+// "Jan 2" or "2027-01-02 0930", the last number is part of the time. Returns 0 if there's no
+// counter.
+fn counter_in(stamp: [Str]) -> Int {
+  last = stamp.last() else return 0
+  is_bracketed = last.starts_with("(") and last.ends_with(")")
+  if not is_bracketed and not stamp[..stamp.size - 1].all(word => is_date(word)) { return 0 }
+
+  digits = last.trim_prefix("(").trim_suffix(")")
+  if digits.size <= 2 and digits.parse_digits(10) is some(counter) { Int(counter) } else { 0 }
 }
 
 // Each piece takes as much as it can, so that `{name}` keeps the marks of earlier conflicts.
@@ -96,8 +127,13 @@ fn Search.matches_from(edit self, piece: Size, start: Size) -> Bool {
   for end in reverse start..=@stem.size {
     text = @stem.slice(start, end) else continue  // `end` is inside a character.
     if @pieces[piece].accepts(text, @pairs_brackets) and @matches_from(piece + 1, end) {
-      if @pieces[piece] is :placeholder(:name) { @name = text }
-      if @pieces[piece] is :placeholder(:who) { @who = text }
+      match @pieces[piece] {
+        :literal(_) => {}
+        :placeholder(:name) => @name = text
+        :placeholder(:who) => @who = text
+        :placeholder(:date | :number | :any) => @stamp = "{text} {@stamp}"
+      }
+
       return true
     }
   }

@@ -1,13 +1,17 @@
-fn undo(pattern: Str, name: Str) -> Match? { match_latest([parse(pattern)], name) }
+data Undone { source: Text, who: Text? }
+
+fn Match.undone(self) -> Undone { Undone { source: @source, who: @who } }
+fn undo(pattern: Str, name: Str) -> Undone? { match_latest([parse(pattern)], name)?.undone() }
 
 const bracketed = `{name} ({who}'s copy {date}){ext}`
 
 test "a copy's name gives its source and its colleague" {
   expect undo(bracketed, "plan (Ann's copy 2027-01-02).txt")
-    == Match { source: "plan.txt", who: "Ann" }
-  expect undo(bracketed, "計画 (陽子's copy 2027-01-02)") == Match { source: "計画", who: "陽子" }
-  expect undo(`{name}.conflict{number}`, "a.txt.conflict12") == Match { source: "a.txt", who: none }
-  expect undo(`Copy by {who} of {name}`, "Copy by Bo of a.c") == Match { source: "a.c", who: "Bo" }
+    == Undone { source: "plan.txt", who: "Ann" }
+  expect undo(bracketed, "計画 (陽子's copy 2027-01-02)") == Undone { source: "計画", who: "陽子" }
+  expect undo(`{name}.conflict{number}`, "a.txt.conflict12")
+    == Undone { source: "a.txt", who: none }
+  expect undo(`Copy by {who} of {name}`, "Copy by Bo of a.c") == Undone { source: "a.c", who: "Bo" }
 }
 
 test "a name that only resembles a copy's doesn't match" {
@@ -21,24 +25,25 @@ test "a name that only resembles a copy's doesn't match" {
 }
 
 test "dots may be in the name, the colleague and the extension" {
-  expect undo(bracketed, "v1.2 (J. Li's copy 2027-01-02)") == Match { source: "v1.2", who: "J. Li" }
+  expect undo(bracketed, "v1.2 (J. Li's copy 2027-01-02)")
+    == Undone { source: "v1.2", who: "J. Li" }
   expect undo(bracketed, "a (Bo's copy 2027-01-02).tar.gz")?.source == "a.tar.gz"
   expect undo(bracketed, "a.tar (Bo's copy 2027-01-02).gz")?.source == "a.tar.gz"
   expect undo(bracketed, " (Bo's copy 2027-01-02).profile")?.source == ".profile"
-  expect undo(`{name}~{who}{ext}`, "a~j.li.txt") == Match { source: "a.txt", who: "j.li" }
+  expect undo(`{name}~{who}{ext}`, "a~j.li.txt") == Undone { source: "a.txt", who: "j.li" }
 }
 
 test "brackets may be in the name and the colleague" {
   expect undo(bracketed, "a (old) (Mac (2)'s copy 2027-01-02)")
-    == Match { source: "a (old)", who: "Mac (2)" }
-  expect undo(bracketed, "a (Bo :)'s copy 2027-01-02)") == Match { source: "a", who: "Bo :)" }
+    == Undone { source: "a (old)", who: "Mac (2)" }
+  expect undo(bracketed, "a (Bo :)'s copy 2027-01-02)") == Undone { source: "a", who: "Bo :)" }
 }
 
 test "only the latest conflict is undone" {
   expect undo(bracketed, "a (Ann's copy 2027-01-02) (Bo's copy 2026-01-01).c")
-    == Match { source: "a (Ann's copy 2027-01-02).c", who: "Bo" }
-  expect match_latest([parse(`{name}~{who}`), parse(`{name}#{number}`)], "a~Ann#2")
-    == Match { source: "a~Ann", who: none }
+    == Undone { source: "a (Ann's copy 2027-01-02).c", who: "Bo" }
+  expect match_latest([parse(`{name}~{who}`), parse(`{name}#{number}`)], "a~Ann#2")?.undone()
+    == Undone { source: "a~Ann", who: none }
 }
 
 test "of patterns that remove as much, one that names a colleague wins" {
@@ -46,12 +51,43 @@ test "of patterns that remove as much, one that names a colleague wins" {
   expect match_latest([parse(`{name}~{who}`), parse(`{name}~{any}`)], "a~Ann")?.who == "Ann"
 }
 
+test "the order of the patterns doesn't change a mark" {
+  (loose, exact) = (parse(`{name} (copy{any})`), parse(`{name} (copy {date})`))
+  name = "a (copy 2027-01-02)"
+  expect match_latest([loose, exact], name) == match_latest([exact, loose], name)
+}
+
+test counter_in {
+  []                            => 0
+  ["2"]                         => 2
+  ["2027-01-02"]                => 0
+  ["2027-01-02", "12"]          => 12
+  ["2027-01-02", "(3)"]         => 3
+  ["2027-01-02", "930"]         => 0
+  ["2027-01-02", "09", "30"]    => 0
+  ["2027-01-02", "9.30", "(1)"] => 1
+  ["Jan", "2"]                  => 0
+  ["Jan", "(2027)"]             => 0
+}
+
+test "a timeless mark is the same at any time, however that's written" {
+  naming = [parse(`{name} ({who}, {any})`)]
+  (early, late) = each(
+    ("2026-12-31", "2027-01-01"),
+    ("Sep 9", "October 10"),
+    ("9.59 AM", "10.00 PM"),
+    ("999999999", "1000000000"),
+  )
+  expect (try match_latest(naming, "a (Ann, {early})"))
+    == (try match_latest(naming, "a (Ann, {late})"))
+}
+
 test "a hostile name is turned away quickly" {
   expect undo(`{name}-{any}-{any}-{any}-{any}-{any}-{any}!`, "!" + "-".repeat(254)) is none
 }
 
 test "any name survives a conflict and its undoing" (name: Text) {
-  expect undo(`{name} ({who}'s copy)`, "{name} (Ann's copy)") == Match { source: name, who: "Ann" }
+  expect undo(`{name} ({who}'s copy)`, "{name} (Ann's copy)") == Undone { source: name, who: "Ann" }
 }
 
 test "a faulty pattern is refused" {
