@@ -1,7 +1,8 @@
 // Turns a family's verdicts into what a person is told: whether a copy needs them, and why.
 import ./contents { Content }
+import ./families { Precedence }
 import ./lines { appear_in_order }
-import ./verdicts { has_lines_of, has_work_of, is_same, judge }
+import ./verdicts { has_lines_of, has_work_of, is_same, judge, may_win }
 
 // A `keeper` is a position in the family.
 pub type Finding =
@@ -24,8 +25,8 @@ pub type Concern =
 spec fn is_kept(finding: Finding) -> Bool { finding is :original | :needs_attention(_) }
 
 // Returns a finding for each member. The original, if there is one, is the first.
-pub fn examine(family: [Content], has_original: Bool) -> List<Finding> {
-  require family.size > 0
+pub fn examine(family: [Content], precedence: [Precedence], has_original: Bool) -> List<Finding> {
+  require family.size > 0, precedence.size == family.size
   claim result.size == family.size
   claim result.any(finding => is_kept(finding))
   claim every member in 0..family.size {
@@ -56,7 +57,17 @@ pub fn examine(family: [Content], has_original: Bool) -> List<Finding> {
     }
   }
 
-  judged = judge(family, has_original)
+  // **No clock decides.** A copy gives way only to the original, to a copy with more work, or to
+  // one that wins without regard to time.
+  claim every member in 0..family.size {
+    if result[member] is :identical(keeper) | :covered(keeper) {
+      result[keeper] is :original
+        or not has_work_of(family[member], family[keeper])
+        or may_win(family, precedence, keeper, member)
+    }
+  }
+
+  judged = judge(family, precedence, has_original)
   List.filled_by(family.size, member => match judged[member] {
     :kept if has_original and member == 0 => Finding.original
     :kept => Finding.needs_attention(concern_about(family, member, has_original))

@@ -1,5 +1,11 @@
+// Each member takes precedence over those after it.
+fn examine_in_order(family: [Content], has_original: Bool) -> List<Finding> {
+  examine(family, List.filled_by(family.size, at => Precedence { conflicts: at }), has_original)
+}
+
 fn concern(original: Content, copied: Content) -> Concern? {
-  :needs_attention(found) = examine([original, copied], has_original: true)[1] else return none
+  :needs_attention(found) =
+    examine_in_order([original, copied], has_original: true)[1] else return none
   found
 }
 
@@ -24,6 +30,6 @@ test "a binary, a link or a pipe on either side needs a person" {
 test "a copy that couldn't be compared says why" {
   expect concern(:text("a"), :unreadable("denied")) == :unreadable("denied")
   expect concern(:unreadable("denied"), :text("")) == :unreadable_original
-  expect examine([:text("a"), :text("a")], has_original: false)
+  expect examine_in_order([:text("a"), :text("a")], has_original: false)
     == [:needs_attention(:no_original), :identical(0)]
 }

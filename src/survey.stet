@@ -44,7 +44,9 @@ fn copied_folders(naming: [Pattern], listing: disk.Listing) -> List<CopiedFolder
 // Also returns the members that couldn't be read.
 fn examine(top: io.Folder, family: Family) -> (ExaminedFamily, List<Gap>) {
   contents = disk.read_family(top, family.members.map(member => member.path))
-  found = findings.examine(contents, has_original: not family.members[0].lineage.is_copy())
+  precedence = family.members.map(member => member.lineage.precedence())
+  found =
+    findings.examine(contents, precedence, has_original: not family.members[0].lineage.is_copy())
 
   var members = List<Member>(), unread = List<Gap>()
   for at, member in family.members {

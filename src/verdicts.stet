@@ -1,6 +1,7 @@
-// Decides which members of a family are kept. It sees only their contents, so no clock time can
-// sway it.
+// Decides which members of a family are kept. It sees their contents and their precedence, and
+// neither has a clock time in it.
 import ./contents { Content }
+import ./families { Precedence }
 import ./lines { appear_in_order, is_subsequence }
 
 // A `keeper` is the position in the family of the member that has this one's work.
@@ -19,6 +20,16 @@ pub spec fn has_lines_of(keeper: Content, spare: Content) -> Bool {
   keeper is :text(whole) and spare is :text(part) and is_subsequence(part.lines(), whole.lines())
 }
 
+// Of two members that hold the same work, `keeper` may be the one that stays.
+pub spec fn may_win(family: [Content], precedence: [Precedence], keeper: Int, spare: Int) -> Bool {
+  precedence[keeper] < precedence[spare]
+    or (precedence[keeper] == precedence[spare]
+      and (family[keeper] == family[spare]
+        or (family[keeper] is :text(kept)
+          and family[spare] is :text(given_up)
+          and kept < given_up)))
+}
+
 spec fn is_justified(family: [Content], keepers: [Size], member: Int, verdict: Verdict) -> Bool {
   match verdict {
     :kept => true
@@ -27,10 +38,9 @@ spec fn is_justified(family: [Content], keepers: [Size], member: Int, verdict: V
   }
 }
 
-// Returns a verdict for each member. The original, if there is one, is the first. Of members that
-// hold the same work, the earliest in `family` is kept.
-pub fn judge(family: [Content], has_original: Bool) -> List<Verdict> {
-  require family.size > 0
+// Returns a verdict for each member. The original, if there is one, is the first.
+pub fn judge(family: [Content], precedence: [Precedence], has_original: Bool) -> List<Verdict> {
+  require family.size > 0, precedence.size == family.size
   claim result.size == family.size
 
   // **Nothing is lost.** A member is given up only for a kept one that's identical, or, if both are
@@ -56,8 +66,18 @@ pub fn judge(family: [Content], has_original: Bool) -> List<Verdict> {
     }
   }
 
+  // **No clock decides.** Between copies that hold the same work, precedence decides, and then
+  // their bytes. The order of `family` can only choose between copies that are alike in both.
+  claim every member in 0..family.size {
+    if result[member] is :identical(keeper) | :covered(keeper) {
+      (has_original and keeper == 0)
+        or not has_work_of(family[member], family[keeper])
+        or may_win(family, precedence, keeper, member)
+    }
+  }
+
   lines_of = lines_of_each(family)
-  order = judging_order(lines_of, has_original)
+  order = judging_order(family, lines_of, precedence, has_original)
   var verdicts = List.filled(family.size, Verdict.kept), keepers = List<Size>()
   for turn, member in order {
     invariant every keeper in keepers {
@@ -74,6 +94,14 @@ pub fn judge(family: [Content], has_original: Bool) -> List<Verdict> {
         if verdicts[order[earlier]] == :kept and verdicts[order[later]] == :kept {
           not has_work_of(family[order[earlier]], family[order[later]])
         }
+      }
+    }
+
+    invariant every each in 0..family.size {
+      if verdicts[each] is :identical(keeper) | :covered(keeper) {
+        (has_original and keeper == 0)
+          or not has_work_of(family[each], family[keeper])
+          or may_win(family, precedence, keeper, each)
       }
     }
 
@@ -106,14 +134,23 @@ fn lines_of_each(family: [Content]) -> List<List<Str>> {
 
 spec fn are_lines_of(lines_of: [List<Str>], family: [Content]) -> Bool {
   lines_of.size == family.size and every member in 0..family.size {
-    if family[member] is :text(text) { lines_of[member] == text.lines() }
+    if family[member] is :text(text) {
+      lines_of[member] == text.lines()
+    } else {
+      lines_of[member].size == 0
+    }
   }
 }
 
 // The original goes first and then the longer texts, so whatever could cover a member is judged
 // before it.
-fn judging_order(lines_of: [List<Str>], has_original: Bool) -> List<Size> {
-  require lines_of.size > 0
+fn judging_order(
+  family: [Content],
+  lines_of: [List<Str>],
+  precedence: [Precedence],
+  has_original: Bool,
+) -> List<Size> {
+  require lines_of.size > 0, family.size == lines_of.size, precedence.size == lines_of.size
   claim result.size == lines_of.size
   claim every member in result { member < lines_of.size }
   claim every member in 0..lines_of.size { result.has(member) }
@@ -126,9 +163,30 @@ fn judging_order(lines_of: [List<Str>], has_original: Bool) -> List<Size> {
     }
   }
 
+  claim every later in 0..result.size {
+    every earlier in 0..later {
+      (first, second) = (result[earlier], result[later])
+      (has_original and first == 0)
+        or lines_of[first].size > lines_of[second].size
+        or (precedence[first], text_of(family[first]))
+          <= (precedence[second], text_of(family[second]))
+    }
+  }
+
   var order = List.filled_by(lines_of.size, member => Size(member))
-  order.sort_by(member => (not (has_original and member == 0), -lines_of[member].size))
+  order.sort_by(
+    member => (
+      not (has_original and member == 0),
+      -lines_of[member].size,
+      precedence[member],
+      text_of(family[member]),
+    )
+  )
   order
+}
+
+fn text_of(content: Content) -> Str {
+  if content is :text(text) { text } else { "" }
 }
 
 fn judge_member(
