@@ -20,6 +20,7 @@ pub data Match {
   source: Text,
   who: Text?,
   timeless_mark: Text,  // what tells this conflict from another, apart from when it happened
+  is_dotted: Bool,      // whether the mark begins with a dot, and goes before the extension
 }
 
 pub fn parse(text: Str) -> Pattern {
@@ -45,43 +46,63 @@ pub fn parse(text: Str) -> Pattern {
 
 // Undoes the latest conflict in a file's or folder's name. The source is always shorter.
 pub fn match_latest(patterns: [Pattern], name: Str) -> Match? {
-  // Keeping brackets paired finds "Ann's Mac (2)", and not "2)", in "a (Ann's Mac (2)'s copy)".
-  for pairs_brackets in [true, false] {
-    matches = patterns.filter_map(pattern => pattern.match_name(name, pairs_brackets))
-
-    // A pattern that removes more has swallowed an earlier conflict too. The mark settles a tie, so
-    // that the order of the patterns doesn't.
-    best = matches.min_by(each => (-each.source.size, each.who is none, each.timeless_mark[..]))
-    if best is not none { return best }
-  }
-
-  none
-}
-
-fn Pattern.match_name(self, name: Str, pairs_brackets: Bool) -> Match? {
   // Nearly every name in a folder is turned away here, before any search.
-  if @pieces.any(piece => piece is :literal(text) and not name.contains(text)) { return none }
+  if not patterns.any(pattern => pattern.has_fixed_text_in(name)) { return none }
 
-  for stem_size in @stem_sizes(name) {
-    var search = Search { pieces: @pieces, stem: name[..stem_size], pairs_brackets }
-    if search.matches_from(0, 0) {
-      source = search.name + name[stem_size..]
-      return Match { source, who: search.who, timeless_mark: search.timeless_mark() }
-    }
-  }
-
-  none
+  // Keeping brackets paired finds "Ann's Mac (2)", and not "2)", in "a (Ann's Mac (2)'s copy)".
+  find_latest(patterns, name, pairs_brackets: true)
+    else find_latest(patterns, name, pairs_brackets: false)
 }
 
-// Where the extension might begin, likeliest first.
-fn Pattern.stem_sizes(self, name: Str) -> List<Size> {
-  var sizes = List<Size>()
-  for at in reverse 0..name.size {
-    if @has_extension and name[at] == '.' { sizes.push(at) }
+// Every pattern tries a short extension before any tries a longer one, which might have a later
+// mark in it.
+fn find_latest(patterns: [Pattern], name: Str, pairs_brackets: Bool) -> Match? {
+  for dot in reverse 0..name.size {
+    if name[dot] != '.' { continue }
+
+    before = best_match(patterns, each => each.match_stem(name, dot, pairs_brackets)) else continue
+    after =
+      best_match(patterns, each => each.match_after(name, dot, pairs_brackets)) else return before
+
+    // A tool takes its own dotted mark for an extension, and so puts the next one before it.
+    is_extension = after.is_dotted and after.source.size == dot
+    return if is_extension and before.is_dotted { before } else { after }
   }
 
-  sizes.push(name.size)
-  sizes
+  best_match(patterns, each => each.match_stem(name, name.size, pairs_brackets))
+}
+
+// A pattern that removes more has swallowed an earlier conflict too. The mark settles a tie, so
+// that the order of the patterns doesn't.
+fn best_match(patterns: [Pattern], attempt: fn(Pattern) -> Match?) -> Match? {
+  patterns.filter_map(attempt)
+    .min_by(each => (-each.source.size, each.who is none, each.timeless_mark[..]))
+}
+
+// The rest of the name, after the stem, is its extension.
+fn Pattern.match_stem(self, name: Str, stem_size: Size, pairs_brackets: Bool) -> Match? {
+  (stem, extension) = (name[..stem_size], name[stem_size..])
+  if not (@has_extension or extension.is_empty()) or not @has_fixed_text_in(stem) { return none }
+
+  var search = Search { pieces: @pieces, stem, pairs_brackets }
+  if not search.matches_from(0, 0) { return none }
+  Match {
+    source: search.name + extension,
+    who: search.who,
+    timeless_mark: search.timeless_mark(),
+    is_dotted: @has_extension and @pieces[1] is :literal(text) and text.starts_with("."),
+  }
+}
+
+// Matches a mark that's at the end of the name, and no earlier than `dot`.
+fn Pattern.match_after(self, name: Str, dot: Size, pairs_brackets: Bool) -> Match? {
+  if not @has_fixed_text_in(name[dot..]) { return none }
+  found = try @match_stem(name, name.size, pairs_brackets)
+  if found.source.starts_with(name[..dot]) { found } else { none }
+}
+
+fn Pattern.has_fixed_text_in(self, text: Str) -> Bool {
+  not @pieces.any(piece => piece is :literal(literal) and not text.contains(literal))
 }
 
 // A backtracking search. It remembers its dead ends, or a hostile name could take exponential time.

@@ -46,6 +46,13 @@ test "only the latest conflict is undone" {
     == Undone { source: "a~Ann", who: none }
 }
 
+test "a later mark isn't taken for part of the extension, however long it is" {
+  naming = [`{name} ({who}){ext}`, `{name}.by-{who}{ext}`, `{name}~{who}`].map(text => parse(text))
+  name = each("a (Al).by-Bartholomew.c", "a (Al).c~Bartholomew", "a (Al).c (Bartholomew)")
+  expect match_latest(naming, name)?.undone() == Undone { source: "a (Al).c", who: "Bartholomew" }
+  expect match_latest(naming, "a~j (Al).li")?.undone() == Undone { source: "a~j.li", who: "Al" }
+}
+
 test "of patterns that remove as much, one that names a colleague wins" {
   expect match_latest([parse(`{name}~{any}`), parse(`{name}~{who}`)], "a~Ann")?.who == "Ann"
   expect match_latest([parse(`{name}~{who}`), parse(`{name}~{any}`)], "a~Ann")?.who == "Ann"

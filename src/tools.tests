@@ -43,3 +43,164 @@ test "an ordinary name is no tool's copy" {
 test "one tool's pattern doesn't hide the colleague that another's finds" {
   expect traced(Tool.all, "a (conflicted copy Ann 2027-01-02 093000).c") == ("a.c", 1, "Ann")
 }
+
+test "marks of two kinds give the colleague of the later one" {
+  (signed, unsigned) = (".sync-conflict-20270102-093000-AAAAAAA", ".sync-conflict-20170102-093000")
+  expect traced(Tool.all, "a (conflicted copy 2027-01-01){signed}.c") == ("a.c", 2, "AAAAAAA")
+  expect traced(Tool.all, "d (Bo's conflicted copy 2027-01-01){signed}") == ("d", 2, "AAAAAAA")
+  expect traced([:syncthing], "Makefile{signed}{unsigned}") == ("Makefile", 2, "AAAAAAA")
+  expect traced(Tool.all, "d{signed} (Bo's conflicted copy){signed}") == ("d", 3, "AAAAAAA")
+}
+
+// The rest of these tests name copies as the tools do, without using the patterns.
+table Style          | tool: Tool | is_signed: Bool {
+  dropbox            | :dropbox   | true
+  dropbox_unsigned   | :dropbox   | false
+  nextcloud          | :nextcloud | true
+  nextcloud_unsigned | :nextcloud | false
+  seafile            | :seafile   | true
+  syncthing          | :syncthing | true
+  syncthing_unsigned | :syncthing | false
+}
+
+table Author | account: Str     | device: Str {
+  ann        | "Ann"            | "AAAAAAA"
+  li         | "J. Li"          | "K7XQ2LM"
+  mac        | "Bo's Mac (2)"   | "2345672"
+  mail       | "cy@example.com" | "CY2CY3C"
+  yoko       | "陽子 2"         | "7YOKO77"
+}
+
+table Counter | text: Str {
+  uncounted   | ""
+  bare        | " 1"
+  bracketed   | " (12)"
+}
+
+table Base  | text: Str {
+  plain     | "a.c"
+  bare      | "Makefile"
+  hidden    | ".profile"
+  dotted    | "v1.2 notes.tar.gz"
+  bracketed | "Ann's plan (old) (1).txt"
+  dated     | "計画 2027-01-02 093000"
+  unpaired  | "1) sad (.txt"
+}
+
+data Conflict { style: Style, author: Author, counter: Counter = :uncounted, seconds: u32 = 0 }
+type Conflicts = List<Conflict> where it.size <= 3
+
+fn Conflict.who(self) -> Text? {
+  if not @style.is_signed { return none }
+  if @style.tool == :syncthing { @author.device } else { @author.account }
+}
+
+fn Conflict.mark(self) -> Text {
+  moment = "{Moment.from_seconds(@seconds)}"
+  (date, clock) = (moment[..10], moment[11..19])
+  (day_digits, clock_digits) = (date.replace("-", ""), clock.replace(":", ""))
+  who = @who() else ""
+  match @style {
+    :dropbox => " ({who}'s conflicted copy {date}{@counter.text})"
+    :dropbox_unsigned => " (conflicted copy {date}{@counter.text})"
+    :nextcloud => " (conflicted copy {who} {date} {clock_digits})"
+    :nextcloud_unsigned => " (conflicted copy {date} {clock_digits})"
+    :seafile => " (SFConflict {who} {date}-{clock.replace(":", "-")})"
+    :syncthing => ".sync-conflict-{day_digits}-{clock_digits}-{who}"
+    :syncthing_unsigned => ".sync-conflict-{day_digits}-{clock_digits}"
+  }
+}
+
+// A file's mark goes before its last dot, even if that's in an earlier mark.
+fn file_name(base: Base, conflicts: [Conflict]) -> Text {
+  var name: Text = base.text
+  for conflict in conflicts {
+    name.insert(name.find_last('.') else name.size, conflict.mark())
+  }
+
+  name
+}
+
+// A folder's mark goes at the end, except that Syncthing marks it as it does a file.
+fn folder_name(base: Base, conflicts: [Conflict]) -> Text {
+  var name: Text = base.text
+  for conflict in conflicts {
+    dot = if conflict.style.tool == :syncthing { name.find_last('.') } else { none }
+    name.insert(dot else name.size, conflict.mark())
+  }
+
+  name
+}
+
+// "Latest" goes by position. That differs from the order of events only where Syncthing and another
+// tool mark one name, and the second puts its mark first, giving the name of the opposite order.
+fn latest_colleague(name: Str, conflicts: [Conflict]) -> Text? {
+  last = try conflicts.last()
+  at_end = conflicts.first_where(conflict => name.ends_with(conflict.mark())) else return last.who()
+  are_alike = (at_end.style.tool == :syncthing) == (last.style.tool == :syncthing)
+  if are_alike { last.who() } else { at_end.who() }
+}
+
+fn expect_traced(base: Base, conflicts: [Conflict]) {
+  name = file_name(base, conflicts)
+  expected = ("{base.text}", Int(conflicts.size), latest_colleague(name, conflicts))
+  expect traced(conflicts.map(conflict => conflict.style.tool), name) == expected
+  expect traced(Tool.all, name) == expected
+}
+
+test "a copy of a copy is traced, for every two kinds of mark" {
+  (first, second) = (each(Style.all), each(Style.all))
+  for base in Base.all {
+    expect_traced(base, [
+      Conflict { style: first, author: :mail },
+      Conflict { style: second, author: :mac },
+    ])
+  }
+}
+
+test "any line of copies is traced to its original and its latest colleague" (
+  base: Base,
+  conflicts: Conflicts,
+) {
+  if conflicts.is_empty() {
+    expect traced(Tool.all, base.text) is none
+  } else {
+    expect_traced(base, conflicts)
+  }
+}
+
+// The lineage of a file in a folder, each after its own conflicts.
+fn lineage_after(
+  folder: Base,
+  outer: [Conflict],
+  file: Base,
+  inner: [Conflict],
+) -> families.Lineage? {
+  path = "{folder_name(folder, outer)}/{file_name(file, inner)}"
+  families.copies_among(Tool.all.flat_map(tool => tool.naming()), [path]).first()?.lineage
+}
+
+test "a copy in a duplicated folder is traced, and no time changes its precedence" (
+  folder: Base,
+  outer: Conflicts,
+  file: Base,
+  inner: Conflicts,
+  seconds: u32,
+) {
+  conflicts = outer + inner
+  if conflicts.is_empty() { return }
+
+  lineage = lineage_after(folder, outer, file, inner) else panic("it isn't seen as a copy")
+  expect lineage.original == "{folder.text}/{file.text}"
+  expect lineage.conflicts == conflicts.size
+  expect lineage.who
+    == if inner.is_empty() {
+      latest_colleague(folder_name(folder, outer), outer)
+    } else {
+      latest_colleague(file_name(file, inner), inner)
+    }
+
+  retimed = conflicts.map(conflict => Conflict { ..conflict, seconds })
+  later = try lineage_after(folder, retimed[..outer.size], file, retimed[outer.size..])
+  expect later.precedence() == lineage.precedence()
+}
