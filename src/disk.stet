@@ -16,25 +16,42 @@ pub data Listing { files: List<Text> = [], folders: List<Text> = [], gaps: List<
 
 // `skipped` names folders at the top that are left out.
 pub fn list(top: io.Folder, skipped: [Text]) -> Listing {
-  var listing = Listing {}
-  file_trees.walk_in(top, entry => {
-    path = system.decode_file_name(entry.relative_path)
-    match entry.event {
-      :found(:folder) if skipped.has(path) => return :skip
-      :found(:folder) => listing.folders.push(path)
-      :found(_) => listing.files.push(path)
-      :failed(reason) => {
-        // A folder that can't even be examined fails without having been found.
-        if listing.folders.last() != path { listing.folders.push(path) }
-        listing.gaps.push(Gap { path, reason: "{reason}" })
-      }
-      :leaving(..) => {}
+  var walk = Walk {}
+  file_trees.walk_in(top, entry => walk.visit(entry, skipped))
+  walk.finish()
+}
+
+// `unfinished` has the folders that were entered, and have neither been left nor failed.
+type Walk { listing: Listing = Listing {}, unfinished: Set<Text> = Set() }
+
+fn Walk.visit(edit self, entry: file_trees.WalkEntry, skipped: [Text]) -> file_trees.WalkAction {
+  path = system.decode_file_name(entry.relative_path)
+  match entry.event {
+    :found(:folder) if skipped.has(path) => return :skip
+    :found(:folder) => {
+      _ = @unfinished.add(path)
+      @listing.folders.push(path)
     }
+    :found(_) => @listing.files.push(path)
+    :failed(reason) => {
+      // A folder that can't even be examined fails without having been found.
+      if not @unfinished.swap_remove(path) { @listing.folders.push(path) }
+      @listing.gaps.push(Gap { path, reason: "{reason}" })
+    }
+    :leaving(..) => _ = @unfinished.swap_remove(path)
+  }
 
-    :enter
-  })
+  :enter
+}
 
-  listing
+// A deep walk closes the folders far above it. If one of those changes or moves meanwhile, it
+// abandons the folders in between without a word.
+fn Walk.finish(take self) -> Listing {
+  for path in @unfinished.keys().sorted() {
+    @listing.gaps.push(Gap { path, reason: "a folder on its path changed during the survey" })
+  }
+
+  take @listing
 }
 
 // Returns what each of a family's members holds.

@@ -30,6 +30,25 @@ test "a folder that can't be listed is a gap, and the walk goes on" {
   }
 }
 
+test "each folder that a deep walk abandons is a gap, and is listed once" {
+  for path in ["team/p/d/{"a/".repeat(70)}bottom", "team/p/d/work"] { Fs.write_file(path, "") }
+  editor = io.Folder.open_to_edit("team")
+  added: Str? = each("p/late", "p/d/late", none)
+  var walk = Walk {}
+  file_trees.walk_in(team(), entry => {
+    if entry.relative_path.ends_with("bottom") {
+      if added is some(path) { editor.save(path, "") } else { editor.rename("p", "moved") }
+    }
+
+    walk.visit(entry, [])
+  })
+
+  listing = walk.finish()
+  expect not listing.files.has("p/d/work")
+  expect listing.gaps.count(gap => gap.path == "p/d") == 1
+  expect Set.of(listing.folders).size == listing.folders.size
+}
+
 test "texts are loaded only when the members differ" {
   same: Content = :digest(sha256.sha256("a\n"))
   expect read_pair("a\n", "a\n") == [same, same]
@@ -59,6 +78,11 @@ test "a member that's locked or gone doesn't stop the others from being read" {
   file_details.chmod("team/locked", 0)
   expect read_family(team(), ["locked", "gone", "a"])
     == [:unreadable("access is denied"), :unreadable("no such file or folder"), :text("text")]
+}
+
+test "a member that has become a folder is unreadable" {
+  for path in ["team/a", "team/b/c"] { Fs.write_file(path, "") }
+  expect read_family(team(), ["a", "b"]) is [:text(""), :unreadable(_)]
 }
 
 test "a file that a program is writing isn't trusted" {
