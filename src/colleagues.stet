@@ -28,7 +28,15 @@ pub fn Aliases.add(edit self, definition: Str) {
 
   key = unicode.name_key(device)
   if @colleague_by_key.has(key) { fail AliasProblem.repeated }
-  @colleague_by_key[key] = unicode.trim(name)
+
+  // An alias of an alias is followed to its end, or a list could have a name that `--for` takes for
+  // someone else's.
+  colleague = @colleague(name)
+  for _, edit earlier in @colleague_by_key {
+    if unicode.name_key(earlier) == key { earlier = colleague }
+  }
+
+  @colleague_by_key[key] = colleague
 }
 
 fn Aliases.colleague(self, who: Str) -> Text {

@@ -76,6 +76,15 @@ test "a colleague's devices and spellings share one list" with scenarios {
   })
 }
 
+test "an alias of an alias doesn't hide a copy from its colleague" with scenarios {
+  with_files([("team/a (X7 1)", ""), ("team/b", ""), ("team/b (Ann 1)", "")], () => {
+    aliases = each("--alias X7=Ann --alias Ann=Annie", "--alias Ann=Annie --alias X7=Ann")
+    outcome = run_command("{survey_team} {aliases} {each("", "--for Ann", "--for Annie")}")
+    expect outcome.exit_code == 1
+    expect outcome.stdout.starts_with("Annie: 2 copies, 1 needs attention\n  a (X7 1)\n")
+  })
+}
+
 test "a copy that names nobody is shown to everybody" with scenarios {
   expected = """
     Ann: 1 copy, 0 need attention
