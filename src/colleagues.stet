@@ -2,7 +2,7 @@
 import unicode
 import ./families { Lineage }
 import ./findings { Concern }
-import ./survey { Survey }
+import ./survey { CopiedFolder, Member, Survey }
 
 // A tool may name a device or an account, and one colleague may have several.
 pub type Aliases { colleague_by_key: Map<Text, Text> }
@@ -45,8 +45,19 @@ fn Aliases.colleague(self, who: Str) -> Text {
 
 fn Aliases.key(self, who: Str) -> Text { unicode.name_key(@colleague(who)) }
 
+// The name on the list that a copy belongs on.
+fn Aliases.owner(self, lineage: Lineage) -> Text? { @colleague(try lineage.who) }
+
+fn key_of(name: Text?) -> Text? { unicode.name_key(try name) }
+
 // A copy that names no colleague concerns every reader, or nobody might ever see it.
 pub fn Audience.is_concerned_by(self, lineage: Lineage) -> Bool {
+  // **No copy is hidden from its colleague,** whatever the aliases are.
+  claim if lineage.conflicts > 0
+      and (@reader is none or lineage.who is none or lineage.who == @reader) {
+    result
+  }
+
   if @reader is some(name) and lineage.who is some(who) {
     return @aliases.key(who) == @aliases.key(name)
   }
@@ -54,40 +65,181 @@ pub fn Audience.is_concerned_by(self, lineage: Lineage) -> Bool {
   lineage.is_copy()
 }
 
+// The item is a copy that needs attention, or a duplicated folder that couldn't be listed.
+pub spec fn needs_attention(found: Survey, item: Item) -> Bool {
+  found.families.any(family => family.members.any(member => is_about_member(item, member)))
+    or found.copied_folders.any(folder => is_about_folder(item, folder))
+}
+
+spec fn is_about_member(item: Item, member: Member) -> Bool {
+  item.path == member.path
+    and item.lineage == member.lineage
+    and item.dependents == member.dependents
+    and member.finding is :needs_attention(concern)
+    and concern == item.concern
+}
+
+spec fn is_about_folder(item: Item, folder: CopiedFolder) -> Bool {
+  item.path.bytes == folder.path.bytes + ['/']
+    and item.lineage == folder.lineage
+    and item.dependents == 0
+    and item.concern is :unreadable(reason)
+    and folder.listing_failure == reason
+}
+
+spec fn attention_count(found: Survey, audience: Audience) -> Int {
+  found.families.sum(family => attention_among(family.members, audience))
+    + unlisted_among(found.copied_folders, audience)
+}
+
+spec fn attention_among(members: [Member], audience: Audience) -> Int {
+  members.count(
+    each => each.finding is :needs_attention(_) and audience.is_concerned_by(each.lineage)
+  )
+}
+
+spec fn unlisted_among(folders: [CopiedFolder], audience: Audience) -> Int {
+  folders.count(each => each.listing_failure is not none and audience.is_concerned_by(each.lineage))
+}
+
+spec fn belongs_on(list: Worklist, item: Item, audience: Audience) -> Bool {
+  audience.is_concerned_by(item.lineage)
+    and key_of(list.name) == key_of(audience.aliases.owner(item.lineage))
+}
+
 // Returns the lists in order of name, with the nameless one last.
 pub fn worklists(found: Survey, audience: Audience) -> List<Worklist> {
-  var lists = Map<Text?, Worklist>()
-  for family in found.families {
-    for member in family.members {
-      lineage = member.lineage
-      if not audience.is_concerned_by(lineage) { continue }
-
-      edit list = list_for(edit lists, audience.aliases, lineage)
-      list.copy_count += 1
-      if member.finding is :needs_attention(concern) {
-        list.items.push(Item { path: member.path, lineage, concern, dependents: member.dependents })
-      }
+  // **Nothing is left off.** All that needs attention and concerns the audience is on a list.
+  claim every item: Item {
+    if needs_attention(found, item) and audience.is_concerned_by(item.lineage) {
+      any list in result { list.items.has(item) }
     }
   }
 
-  for folder in found.copied_folders {
-    lineage = folder.lineage
-    if not audience.is_concerned_by(lineage) { continue }
-
-    // Even an empty folder gives its colleague a list. One that couldn't be listed may hold
-    // anything.
-    edit list = list_for(edit lists, audience.aliases, lineage)
-    if folder.listing_failure is some(reason) {
-      list.copy_count += 1
-      list.items.push(Item { path: "{folder.path}/", lineage, concern: :unreadable(reason) })
+  // **A list has nothing else,** and nothing that's another colleague's.
+  claim every list in result {
+    every item in list.items {
+      needs_attention(found, item) and belongs_on(list, item, audience)
     }
+  }
+
+  // **Nothing is listed twice.**
+  claim result.sum(list => list.items.size) == attention_count(found, audience)
+
+  // **A colleague has one list.**
+  claim every later in 0..result.size {
+    every earlier in 0..later { key_of(result[earlier].name) != key_of(result[later].name) }
+  }
+
+  var lists = empty_lists(found, audience)
+  items = items_for(found, audience)
+  for at, item in items {
+    invariant lists.values().sum(list => list.items.size) == at
+    invariant every key, list in lists { key == key_of(list.name) }
+    invariant every _, list in lists {
+      every each in list.items { items.has(each) and belongs_on(list, each, audience) }
+    }
+
+    invariant every done in items[..at] {
+      lists.get(key_of(audience.aliases.owner(done.lineage))) is some(list) and list.items.has(done)
+    }
+
+    name = audience.aliases.owner(item.lineage)
+    lists.get_or_insert(key_of(name), Worklist { name }).items.push(item)
   }
 
   in_order = lists.entry_list().sorted_by(entry => (entry.key is none, entry.key else ""))
   in_order.map(entry => entry.value)
 }
 
-fn list_for(edit lists: Map<Text?, Worklist>, aliases: Aliases, lineage: Lineage) -> edit Worklist {
-  name = lineage.who.map(who => aliases.colleague(who))
-  lists.get_or_insert(name.map(each => unicode.name_key(each)), Worklist { name })
+fn items_for(found: Survey, audience: Audience) -> List<Item> {
+  claim every item: Item {
+    result.has(item) == (needs_attention(found, item) and audience.is_concerned_by(item.lineage))
+  }
+
+  claim result.size == attention_count(found, audience)
+
+  var items = List<Item>()
+  for at, family in found.families {
+    invariant items.size
+      == found.families[..at].sum(done => attention_among(done.members, audience))
+    invariant every item: Item {
+      items.has(item)
+        == (audience.is_concerned_by(item.lineage)
+          and found.families[..at].any(
+            done => done.members.any(member => is_about_member(item, member))
+          ))
+    }
+
+    items.append(member_items(family.members, audience))
+  }
+
+  items + folder_items(found.copied_folders, audience)
+}
+
+fn member_items(members: [Member], audience: Audience) -> List<Item> {
+  claim result.size == attention_among(members, audience)
+  claim every item: Item {
+    result.has(item)
+      == (audience.is_concerned_by(item.lineage)
+        and members.any(member => is_about_member(item, member)))
+  }
+
+  members.filter_map(member => {
+    :needs_attention(concern) = member.finding else return none
+    if not audience.is_concerned_by(member.lineage) { return none }
+    Item { path: member.path, lineage: member.lineage, concern, dependents: member.dependents }
+  })
+}
+
+// A folder that couldn't be listed may hold anything.
+fn folder_items(folders: [CopiedFolder], audience: Audience) -> List<Item> {
+  claim result.size == unlisted_among(folders, audience)
+  claim every item: Item {
+    result.has(item)
+      == (audience.is_concerned_by(item.lineage)
+        and folders.any(folder => is_about_folder(item, folder)))
+  }
+
+  folders.filter_map(folder => {
+    reason = try folder.listing_failure
+    if not audience.is_concerned_by(folder.lineage) { return none }
+    Item { path: "{folder.path}/", lineage: folder.lineage, concern: :unreadable(reason) }
+  })
+}
+
+// Counts each colleague's copies. Even an empty folder gives its colleague a list.
+fn empty_lists(found: Survey, audience: Audience) -> Map<Text?, Worklist> {
+  claim are_empty(result)
+
+  var lists = Map<Text?, Worklist>()
+  for family in found.families {
+    invariant are_empty(lists)
+
+    for member in family.members {
+      invariant are_empty(lists)
+
+      count(edit lists, audience, member.lineage, 1)
+    }
+  }
+
+  for folder in found.copied_folders {
+    invariant are_empty(lists)
+
+    count(edit lists, audience, folder.lineage, if folder.listing_failure is none { 0 } else { 1 })
+  }
+
+  lists
+}
+
+spec fn are_empty(lists: Map<Text?, Worklist>) -> Bool {
+  every key, list in lists { key == key_of(list.name) and list.items.size == 0 }
+}
+
+fn count(edit lists: Map<Text?, Worklist>, audience: Audience, lineage: Lineage, copies: Int) {
+  claim if are_empty(old lists) { are_empty(lists) }
+
+  if not audience.is_concerned_by(lineage) { return }
+  name = audience.aliases.owner(lineage)
+  lists.get_or_insert(key_of(name), Worklist { name }).copy_count += copies
 }

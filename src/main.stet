@@ -83,6 +83,16 @@ fn parse_aliases(definitions: [Text]) -> Aliases {
 }
 
 fn outcome_of(found: Survey, audience: Audience) -> Outcome {
+  // **All clear means all clear.** Everything was seen, and no copy of the audience's needs them.
+  claim (result == :all_clear)
+    == (found.gaps.size == 0 and every family in found.families {
+      every member in family.members {
+        member.finding is not :needs_attention(_) or not audience.is_concerned_by(member.lineage)
+      }
+    })
+
+  claim (result == :incomplete) == (found.gaps.size > 0) and result != :failed
+
   if not found.gaps.is_empty() { return :incomplete }
 
   for family in found.families {
