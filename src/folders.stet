@@ -1,6 +1,7 @@
 // Sums up each duplicated folder, and each folder inside one, from the findings on its files.
+import ./disk { Gap }
 import ./families { Lineage }
-import ./survey { Member, Survey }
+import ./survey { ExaminedFamily, Member, Survey }
 
 // The counts cover everything below the folder, however deep.
 pub data Summary {
@@ -17,27 +18,136 @@ pub data Summary {
 
 pub type Summaries { pub readonly by_path: Map<Text, Summary> }
 
+pub spec fn is_inside(path: [u8], folder: [u8]) -> Bool {
+  folder.size < path.size and path[..folder.size] == folder and path[folder.size] == '/'
+}
+
+pub spec fn was_all_seen(folder: Str, gaps: [Gap]) -> Bool {
+  every gap in gaps { gap.path != folder and not is_inside(gap.path, folder) }
+}
+
+spec fn is_new_in(member: Member, folder: Lineage) -> Bool {
+  member.finding is :needs_attention(:no_original) and member.lineage.conflicts == folder.conflicts
+}
+
+// The summary's counts are of those `members` that are in its folder.
+spec fn counts(summary: Summary, members: [Member]) -> Bool {
+  inside = members.filter(member => is_inside(member.path, summary.path))
+  summary.identical == inside.count(member => member.finding is :identical(_))
+    and summary.covered == inside.count(member => member.finding is :covered(_))
+    and summary.need_attention == inside.count(member => member.finding is :needs_attention(_))
+    and summary.identical + summary.covered + summary.need_attention == inside.size
+    and summary.new_files == inside.count(member => is_new_in(member, summary.lineage))
+    and summary.dependents == inside.sum(member => member.dependents)
+}
+
+spec fn all_count(by_path: Map<Text, Summary>, members: [Member]) -> Bool {
+  every path, summary in by_path { summary.path == path and counts(summary, members) }
+}
+
+spec fn members_of(families: [ExaminedFamily]) -> [Member] {
+  families.flat_map(family => family.members)
+}
+
 pub fn summarize(found: Survey) -> Summaries {
+  claim every folder in found.copied_folders { result.by_path.has(folder.path) }
+  claim all_count(result.by_path, members_of(found.families))
+  claim every path, summary in result.by_path {
+    summary.has_gap == not was_all_seen(path, found.gaps)
+  }
+
+  // **A covered folder can go.** It's covered just when all of it was seen and nothing in it is
+  // kept.
+  claim every path, summary in result.by_path {
+    summary.is_covered()
+      == (was_all_seen(path, found.gaps) and every member in members_of(found.families) {
+        if is_inside(member.path, path) { member.finding is :identical(_) | :covered(_) }
+      })
+  }
+
   var by_path = Map.of(
     found.copied_folders,
     folder => (folder.path, Summary { path: folder.path, lineage: folder.lineage }),
   )
-  for family in found.families {
-    for member in family.members {
-      for folder in folders_above(member.path) {
-        if edit by_path.get(folder) is some(summary) { summary.add(member) }
-      }
+  spec blank = by_path
+  for at, family in found.families {
+    invariant all_count(by_path, members_of(found.families[..at]))
+      and have_same_gaps(by_path, blank)
+
+    for done, member in family.members {
+      invariant all_count(by_path, members_of(found.families[..at]) + family.members[..done])
+        and have_same_gaps(by_path, blank)
+
+      add_member(
+        edit by_path,
+        member,
+        proof_only(members_of(found.families[..at]) + family.members[..done]),
+      )
     }
   }
 
-  for gap in found.gaps {
-    inside_gap = "{gap.path}/"  // The gap may be the folder itself.
-    for folder in folders_above(inside_gap) {
-      if edit by_path.get(folder) is some(summary) { summary.has_gap = true }
+  for at, gap in found.gaps {
+    invariant all_count(by_path, members_of(found.families))
+    invariant every path, _ in blank { by_path.has(path) }
+    invariant every path, summary in by_path {
+      summary.has_gap == not was_all_seen(path, found.gaps[..at])
     }
+
+    add_gap(edit by_path, gap)
   }
 
   Summaries { by_path }
+}
+
+spec fn have_same_gaps(a: Map<Text, Summary>, b: Map<Text, Summary>) -> Bool {
+  every path: Text { a.get(path)?.has_gap == b.get(path)?.has_gap }
+}
+
+fn add_member(edit by_path: Map<Text, Summary>, member: Member, earlier: ProofOnly<[Member]>) {
+  proved require all_count(by_path, earlier)
+  claim all_count(by_path, earlier + [member])
+  claim have_same_gaps(by_path, old by_path)
+
+  for at, byte in member.path.bytes {
+    invariant have_same_gaps(by_path, old by_path)
+    invariant every path, summary in by_path {
+      summary.path == path
+        and if path.size < at or not is_inside(member.path, path) {
+          counts(summary, earlier + [member])
+        } else {
+          counts(summary, earlier)
+        }
+    }
+
+    if byte == '/' and edit by_path.get(member.path[..at]) is some(summary) { summary.add(member) }
+  }
+}
+
+fn add_gap(edit by_path: Map<Text, Summary>, gap: Gap) {
+  claim every path, _ in old by_path { by_path.has(path) }
+  claim every path, summary in by_path {
+    (old by_path).get(path) is some(before)
+      and summary == Summary {
+        ..before,
+        has_gap: before.has_gap or gap.path == path or is_inside(gap.path, path),
+      }
+  }
+
+  inside_gap = "{gap.path}/"  // The gap may be the folder itself.
+  for at, byte in inside_gap.bytes {
+    invariant every path, _ in old by_path { by_path.has(path) }
+    invariant every path, summary in by_path {
+      (old by_path).get(path) is some(before)
+        and summary == Summary {
+          ..before,
+          has_gap: before.has_gap or (path.size < at and is_inside(inside_gap, path)),
+        }
+    }
+
+    if byte == '/' and edit by_path.get(inside_gap[..at]) is some(summary) {
+      summary.has_gap = true
+    }
+  }
 }
 
 fn Summary.add(edit self, member: Member) {

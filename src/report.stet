@@ -72,17 +72,16 @@ fn folder_sections(summaries: Summaries, audience: Audience) -> List<Text> {
   sections.values().sorted()
 }
 
-fn folder_entry(folder: Summary) -> Text {
-  state = if folder.is_covered() {
-    "holds nothing new"
-  } else if folder.has_gap {
-    "couldn't all be read"
-  } else {
-    "needs attention"
-  }
+fn folder_state(folder: Summary) -> Str {
+  claim (result == "holds nothing new") == folder.is_covered()
 
+  if folder.is_covered() { return "holds nothing new" }
+  if folder.has_gap { "couldn't all be read" } else { "needs attention" }
+}
+
+fn folder_entry(folder: Summary) -> Text {
   counts = "{folder.identical} identical, {folder.covered} covered, {folder.need_attention} kept"
-  entry("{folder.path}/", "{state}: {counts}")
+  entry("{folder.path}/", "{folder_state(folder)}: {counts}")
 }
 
 fn family_sections(found: Survey, audience: Audience) -> List<Text> {
