@@ -1,4 +1,5 @@
 // Sums up each duplicated folder, and each folder inside one, from the findings on its files.
+import ./colleagues { Item }
 import ./disk { Gap }
 import ./families { Lineage }
 import ./survey { ExaminedFamily, Member, Survey }
@@ -17,6 +18,10 @@ pub data Summary {
 }
 
 pub type Summaries { pub readonly by_path: Map<Text, Summary> }
+  claim every path, summary in @by_path { summary.path == path }
+
+// What takes one place on a colleague's list.
+pub type Entry = item(Item) | new_folder(Summary)
 
 pub spec fn is_inside(path: [u8], folder: [u8]) -> Bool {
   folder.size < path.size and path[..folder.size] == folder and path[folder.size] == '/'
@@ -65,6 +70,16 @@ pub fn summarize(found: Survey) -> Summaries {
       })
   }
 
+  // **One entry hides no other news.** A folder that takes one entry was all seen, and each file in
+  // it needs attention only for lack of an original, and has no conflict of its own.
+  claim every path, summary in result.by_path {
+    if summary.is_all_new() {
+      was_all_seen(path, found.gaps) and every member in members_of(found.families) {
+        if is_inside(member.path, path) { is_new_in(member, summary.lineage) }
+      }
+    }
+  }
+
   var by_path = Map.of(
     found.copied_folders,
     folder => (folder.path, Summary { path: folder.path, lineage: folder.lineage }),
@@ -96,7 +111,25 @@ pub fn summarize(found: Survey) -> Summaries {
     add_gap(edit by_path, gap)
   }
 
+  prove every path, summary in by_path {
+    if summary.is_all_new() {
+      every member in members_of(found.families) {
+        if is_inside(member.path, path) { is_new_in(member, summary.lineage) }
+      }
+    }
+  } by {
+    all_are_new(summary, members_of(found.families))
+  }
+
   Summaries { by_path }
+}
+
+proof fn all_are_new(summary: Summary, members: [Member]) {
+  claim if counts(summary, members) and summary.is_all_new() {
+    every member in members {
+      if is_inside(member.path, summary.path) { is_new_in(member, summary.lineage) }
+    }
+  }
 }
 
 spec fn have_same_gaps(a: Map<Text, Summary>, b: Map<Text, Summary>) -> Bool {
@@ -165,34 +198,77 @@ fn Summary.add(edit self, member: Member) {
   }
 }
 
-fn Summary.file_count(self) -> Int { @identical + @covered + @need_attention }
-
 // Whether the folder's own name marks a conflict, and not just the name of one above it.
 pub fn Summary.is_duplicate(self) -> Bool { @lineage.latest_copy == @path }
 
 // Nothing in a covered folder is kept, so all that its files rely on is outside it.
 pub fn Summary.is_covered(self) -> Bool { @need_attention == 0 and not @has_gap }
 
-// The outermost folder around `path` that holds several new files and nothing else. One line about
-// it says as much as a line about each of them.
-pub fn Summaries.new_folder_around(self, path: Str) -> read Summary? {
-  for folder in folders_above(path) {
-    summary = @by_path.get(folder) else continue
-    is_all_new = summary.new_files == summary.file_count() and not summary.has_gap
-    if is_all_new and summary.new_files > 1 { return summary }
+// It holds several new files and nothing else. One line about it says as much as a line about each
+// of them.
+pub fn Summary.is_all_new(self) -> Bool {
+  @new_files > 1
+    and @new_files == @need_attention
+    and @identical == 0
+    and @covered == 0
+    and not @has_gap
+}
+
+spec fn stands_for(entry: Entry, item: Item, summaries: Summaries) -> Bool {
+  match entry {
+    :item(listed) => listed == item
+    :new_folder(folder) => summaries.by_path.get(folder.path) == folder
+      and folder.is_all_new()
+      and is_inside(item.path, folder.path)
+  }
+}
+
+// Puts one entry in place of all the items in a folder of new files.
+pub fn Summaries.entries(self, items: [Item]) -> List<Entry> {
+  // **No item is dropped,** and no entry is made up.
+  claim every item in items {
+    any entry in result { stands_for(entry, item, self) }
+  }
+
+  claim every entry in result {
+    any item in items { stands_for(entry, item, self) }
+  }
+
+  var entries = List<Entry>(), listed_folders = Set<Text>()
+  for at, item in items {
+    invariant every done in items[..at] {
+      any entry in entries { stands_for(entry, done, self) }
+    }
+
+    invariant every entry in entries {
+      any each in items { stands_for(entry, each, self) }
+    }
+
+    invariant every path in listed_folders {
+      @by_path.get(path) is some(folder) and entries.has(:new_folder(folder))
+    }
+
+    if @new_folder_around(item.path) is some(folder) {
+      if listed_folders.add(folder.path) { entries.push(:new_folder(folder)) }
+    } else {
+      entries.push(:item(item))
+    }
+  }
+
+  entries
+}
+
+// The outermost folder of new files around `path`.
+fn Summaries.new_folder_around(self, path: Str) -> read Summary? {
+  claim if result is some(folder) {
+    @by_path.get(folder.path) == folder and folder.is_all_new() and is_inside(path, folder.path)
+  }
+
+  for at, byte in path.bytes {
+    if byte == '/' and @by_path.get(path[..at]) is some(folder) and folder.is_all_new() {
+      return folder
+    }
   }
 
   none
 }
-
-// The outermost comes first.
-fn folders_above(path: Str) -> List<Str> {
-  var above = List<Str>()
-  for at, byte in path.bytes {
-    if byte == '/' { above.push(path[..at]) }
-  }
-
-  above
-}
-
-expect folders_above("a/b/c") == ["a", "a/b"]

@@ -1,6 +1,6 @@
 // Puts a survey into words.
 import system
-import ./colleagues { Audience, Worklist }
+import ./colleagues { Audience, Item, Worklist }
 import ./findings { Concern }
 import ./folders { Summaries, Summary }
 import ./survey { ExaminedFamily, Survey }
@@ -35,17 +35,19 @@ fn worklist_section(list: Worklist, summaries: Summaries) -> Text {
   title = shown(list.name else "(no colleague named)")
   copies = list.copy_count.with_noun("copy", "copies")
   var section = "{title}: {copies}, {list.items.size.with_noun("needs", "need")} attention\n"
-  var listed_folders = Set<Text>()
-  for item in list.items.sorted_by(item => item.path[..]) {
-    if summaries.new_folder_around(item.path) is some(folder) {
-      if listed_folders.add(folder.path) { section.add(new_folder_entry(folder)) }
-    } else {
-      section.add(entry(item.path, explain(item.concern, item.lineage.original)))
-      section.add(dependents_warning(item.dependents))
-    }
+  for listed in summaries.entries(list.items.sorted_by(item => item.path[..])) {
+    section.add(match listed {
+      :item(item) => item_entry(item)
+      :new_folder(folder) => new_folder_entry(folder)
+    })
   }
 
   section
+}
+
+fn item_entry(item: Item) -> Text {
+  entry(item.path, explain(item.concern, item.lineage.original))
+    + dependents_warning(item.dependents)
 }
 
 fn new_folder_entry(folder: Summary) -> Text {
