@@ -1,6 +1,7 @@
 // These tests run the real main on a simulated machine.
 import sim
 import server/scenarios { CommandResult, main_host, run_command, write_file }
+import ./model { Day, Folders, Model, Request, Team, remarks_in }
 
 const survey_team = `team --pattern '{name} ({who} {number}){ext}'`
 
@@ -241,5 +242,51 @@ test "whichever disk call fails, new work is never reported as all clear" with s
 
     if call == 0 { expect outcome.exit_code == 2 }
     if call == 80 { expect outcome.exit_code == 1 }  // So no call was left out.
+  })
+}
+
+// Writes the team's files below `top`, and checks the verdict on each.
+fn plant_and_judge(top: Str, team: Team) -> Model {
+  write_file("{top}/untouched", "")
+  for file in team.files {
+    write_file("{top}/{file.place.path(team.day)}", file.body.bytes)
+  }
+
+  if team.locked is some(path) {
+    main_host().edit_disk(disk => disk.denied = ["{top}/{path}"])
+  }
+
+  judged = Model {
+    team,
+    remarks: remarks_in(run_command("{top} --tool dropbox --families").stdout),
+  }
+
+  judged.check_verdicts()
+  judged
+}
+
+type Depth = Int where 1 <= it <= 3
+
+// `lock` picks a file, and then the file itself or a folder on its path.
+test "both reports on a generated folder are the model's, for any reader" (
+  planted: Folders,
+  lock: (u8, Depth)?,
+  request: Request,
+) with scenarios {
+  var team = Team.new(planted, 0)
+  if lock is some((choice, depth)) and not team.files.is_empty() {
+    team.locked = team.files[Int(choice) % team.files.size].place.cut_to(depth).path(team.day)
+  }
+
+  with_files([], () => {
+    expected = plant_and_judge("team", team)
+    lists = run_command("team --tool dropbox {request.options()}")
+    by_family = run_command("team --tool dropbox {request.options()} --families")
+    expect lists.stdout.lower_ascii() == expected.lists(request)
+    expect remarks_in(by_family.stdout) == expected.remarks_by_family(request)
+    for outcome in [lists, by_family] {
+      expect outcome.exit_code == expected.exit_code(request)
+        and outcome.stderr == expected.stderr()
+    }
   })
 }
