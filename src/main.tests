@@ -176,6 +176,13 @@ test "a tool brings its patterns, and its own folder is left out" with scenarios
   })
 }
 
+test "Dropbox's cache is left out only for Dropbox" with scenarios {
+  with_files([("team/.dropbox.cache/a (conflicted copy 2027-01-02 093000)", "x")], () => {
+    expect run_command("team --tool dropbox").exit_code == 0
+    expect run_command("team --tool nextcloud").exit_code == 1
+  })
+}
+
 test "a folder with no copies is all clear" with scenarios {
   with_files([("team/a", "")], () => {
     expect run_command(survey_team) == CommandResult { stdout: "No conflict copies were found.\n" }
@@ -288,5 +295,31 @@ test "both reports on a generated folder are the model's, for any reader" (
       expect outcome.exit_code == expected.exit_code(request)
         and outcome.stderr == expected.stderr()
     }
+  })
+}
+
+// The bytes of each file that's kept, with its path less the dates.
+fn kept_on(day: Day, top: Str, planted: Folders) -> List<(Text, Text)> {
+  team = Team.new(planted, day)
+  judged = plant_and_judge(top, team)
+  kept = team.files.filter(file => judged.is_kept(file.place))
+  kept.map(file => (file.place.path(none), "{file.body.bytes}")).sorted()
+}
+
+test "other dates in the names keep the same files" (planted: Folders, day: Day) with scenarios {
+  with_files([], () => {
+    expect kept_on(day, "later", planted) == kept_on(0, "team", planted)
+  })
+}
+
+test "the same one of two copies with the same work is kept on every date" with scenarios {
+  day = each(1..=8)
+  first = "p (Ann's conflicted copy 2027-01-0{day}).txt"
+  (second, bytes) = each(("{day} 1", "b\n"), ("{day + 1}", "b\r\n"))
+  with_files([("team/p.txt", "a\n")], () => {
+    write_file("team/{first}", "b\n")
+    write_file("team/p (Ann's conflicted copy 2027-01-0{second}).txt", bytes)
+    expect run_command("team --tool dropbox").stdout
+      .starts_with("Ann: 2 copies, 1 needs attention\n  {first}\n")
   })
 }

@@ -24,6 +24,11 @@ test "of copies that cover each other, one is kept" {
   expect judge_in_order(family, has_original: false) == [:kept, :covered(0), :covered(0)]
 }
 
+test "a blank line, a space or a CR that ends no line is a difference" {
+  changed = each("a\nb\n\n", "a \nb\n", "a\rb\n", "a\nb\r", "a\n\u{feff}b\n")
+  expect judge_in_order([:text("a\nb\n"), :text(changed)], has_original: true) == [:kept, :kept]
+}
+
 test "lines that are spread over two kept members don't cover a copy" {
   family: List<Content> = [:text("a\nx\ny\n"), :text("b\nx\ny\n"), :text("a\nb\n")]
   expect judge_in_order(family, has_original: true) == [:kept, :kept, :kept]
