@@ -33,6 +33,14 @@ pub fn examine(family: [Content], precedence: [Precedence], has_original: Bool) 
     (result[member] is :original) == (has_original and member == 0)
   }
 
+  claim every member, finding in result {
+    if finding is :identical(keeper) | :covered(keeper) {
+      keeper < family.size
+        and is_kept(result[keeper])
+        and has_work_of(family[keeper], family[member])
+    }
+  }
+
   // **Findings are true.** What a person is told of a copy follows from the contents.
   claim every member in 0..family.size {
     match result[member] {

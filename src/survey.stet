@@ -1,10 +1,12 @@
 // Surveys a shared folder: walks it, groups its files and examines each family.
 import cores
 import io
+import ./contents { Content }
 import ./disk { Gap }
-import ./families { Family, Lineage }
+import ./families { Family, Lineage, Relative }
 import ./findings { Finding }
 import ./patterns { Pattern }
+import ./verdicts { has_work_of, may_win }
 
 // `dependents` counts the copies that can be given up because this member is kept.
 pub data Member { path: Text, lineage: Lineage, finding: Finding, dependents: Int = 0 }
@@ -43,23 +45,65 @@ fn copied_folders(naming: [Pattern], listing: disk.Listing) -> List<CopiedFolder
 
 // Also returns the members that couldn't be read.
 fn examine(top: io.Folder, family: Family) -> (ExaminedFamily, List<Gap>) {
-  contents = disk.read_family(top, family.members.map(member => member.path))
-  precedence = family.members.map(member => member.lineage.precedence())
-  found =
-    findings.examine(contents, precedence, has_original: not family.members[0].lineage.is_copy())
+  held = disk.read_family(top, family.members.map(member => member.path))
+  examined = ExaminedFamily { original: family.original, members: assess(family.members, held) }
+  (examined, gaps_among(family.members, held))
+}
 
-  var members = List<Member>(), unread = List<Gap>()
-  for at, member in family.members {
-    dependents = found.count(other => other == :identical(at) or other == :covered(at))
-    members.push(Member {
-      path: member.path,
-      lineage: member.lineage,
-      finding: found[at],
-      dependents,
-    })
+// `held` is what each relative holds.
+fn assess(relatives: [Relative], held: [Content]) -> List<Member> {
+  require relatives.size > 0, held.size == relatives.size
+  claim result.size == relatives.size
 
-    if contents[at] is :unreadable(reason) { unread.push(Gap { path: member.path, reason }) }
+  // **A finding stays with its file,** and no copy is let off as the original.
+  claim every at, member in result {
+    member.path == relatives[at].path
+      and member.lineage == relatives[at].lineage
+      and (member.finding is :original) == (at == 0 and member.lineage.conflicts == 0)
   }
 
-  (ExaminedFamily { original: family.original, members }, unread)
+  claim every at, member in result {
+    if member.finding is :identical(keeper) | :covered(keeper) {
+      result[keeper].finding is :original | :needs_attention(_)
+        and has_work_of(held[keeper], held[at])
+    }
+  }
+
+  // **A keeper's owner is warned** that another copy relies on it.
+  claim every member in result {
+    if member.finding is :identical(keeper) | :covered(keeper) { result[keeper].dependents > 0 }
+  }
+
+  claim every at, member in result {
+    if member.finding is :identical(keeper) | :covered(keeper) {
+      result[keeper].finding is :original
+        or not has_work_of(held[at], held[keeper])
+        or may_win(held, relatives.map(relative => relative.lineage.precedence()), keeper, at)
+    }
+  }
+
+  precedence = relatives.map(relative => relative.lineage.precedence())
+  found = findings.examine(held, precedence, has_original: not relatives[0].lineage.is_copy())
+  List.filled_by(relatives.size, at => Member {
+    path: relatives[at].path,
+    lineage: relatives[at].lineage,
+    finding: found[at],
+    dependents: found.count(other => other == :identical(at) or other == :covered(at)),
+  })
+}
+
+fn gaps_among(relatives: [Relative], held: [Content]) -> List<Gap> {
+  require held.size == relatives.size
+  claim every at, content in held {
+    if content is :unreadable(_) {
+      any gap in result { gap.path == relatives[at].path }
+    }
+  }
+
+  var gaps = List<Gap>()
+  for at, content in held {
+    if content is :unreadable(reason) { gaps.push(Gap { path: relatives[at].path, reason }) }
+  }
+
+  gaps
 }
