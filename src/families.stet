@@ -77,17 +77,7 @@ pub fn copies_among(naming: [Pattern], paths: [Text]) -> List<Relative> {
 // Returns a family for each original that has a copy among `files`, in order of their paths. A file
 // in a duplicated folder is a copy of the file at the same place in the original folder.
 pub fn group(naming: [Pattern], files: [Text]) -> List<Family> {
-  var members_by_original = Map<Text, List<Relative>>()
-  for member in copies_among(naming, files) {
-    members_by_original.get_or_insert(member.lineage.original, []).push(member)
-  }
-
-  for path in files {
-    if edit members_by_original.get(path) is some(members) {
-      members.push(Relative { path, lineage: Lineage { original: path } })
-    }
-  }
-
+  members_by_original = gather(copies_among(naming, files), files)
   var found = members_by_original.map((original, members) => Family { original, members })
   for edit family in found {
     family.members.sort_with((a, b) => a.lineage.comes_before(b.lineage))
@@ -95,6 +85,31 @@ pub fn group(naming: [Pattern], files: [Text]) -> List<Family> {
 
   found.sort_by(family => family.original[..])
   found
+}
+
+fn gather(copies: [Relative], files: [Text]) -> Map<Text, List<Relative>> {
+  // **No copy is left out of its family,** and none is compared with another file's copies.
+  claim are_gathered(copies, result)
+
+  var members_by_original = copies.group_by(member => member.lineage.original)
+  for path in files {
+    invariant are_gathered(copies, members_by_original)
+
+    if edit members_by_original.get(path) is some(members) {
+      members.push(Relative { path, lineage: Lineage { original: path } })
+    }
+  }
+
+  members_by_original
+}
+
+spec fn are_gathered(copies: [Relative], members_by_original: Map<Text, List<Relative>>) -> Bool {
+  (every each in copies {
+    members_by_original.get(each.lineage.original) is some(members) and members.has(each)
+  })
+    and every original, members in members_by_original {
+      every member in members { member.lineage.original == original }
+    }
 }
 
 fn Lineage.comes_before(self, other: Lineage) -> Bool {
