@@ -214,18 +214,10 @@ fn empty_lists(found: Survey, audience: Audience) -> Map<Text?, Worklist> {
 
   var lists = Map<Text?, Worklist>()
   for family in found.families {
-    invariant are_empty(lists)
-
-    for member in family.members {
-      invariant are_empty(lists)
-
-      count(edit lists, audience, member.lineage, 1)
-    }
+    for member in family.members { count(edit lists, audience, member.lineage, 1) }
   }
 
   for folder in found.copied_folders {
-    invariant are_empty(lists)
-
     count(edit lists, audience, folder.lineage, if folder.listing_failure is none { 0 } else { 1 })
   }
 

@@ -31,6 +31,12 @@ pub spec fn was_all_seen(folder: Str, gaps: [Gap]) -> Bool {
   every gap in gaps { gap.path != folder and not is_inside(gap.path, folder) }
 }
 
+spec fn keeps_nothing(folder: Str, members: [Member]) -> Bool {
+  every member in members {
+    if is_inside(member.path, folder) { member.finding is :identical(_) | :covered(_) }
+  }
+}
+
 spec fn is_new_in(member: Member, folder: Lineage) -> Bool {
   member.finding is :needs_attention(:no_original) and member.lineage.conflicts == folder.conflicts
 }
@@ -65,9 +71,7 @@ pub fn summarize(found: Survey) -> Summaries {
   // kept.
   claim every path, summary in result.by_path {
     summary.is_covered()
-      == (was_all_seen(path, found.gaps) and every member in members_of(found.families) {
-        if is_inside(member.path, path) { member.finding is :identical(_) | :covered(_) }
-      })
+      == (was_all_seen(path, found.gaps) and keeps_nothing(path, members_of(found.families)))
   }
 
   // **One entry hides no other news.** A folder that takes one entry was all seen, and each file in
@@ -121,7 +125,20 @@ pub fn summarize(found: Survey) -> Summaries {
     all_are_new(summary, members_of(found.families))
   }
 
+  // The prover can do without this step, but only by a long search.
+  prove every _, summary in by_path {
+    (summary.need_attention == 0) == keeps_nothing(summary.path, members_of(found.families))
+  } by {
+    none_is_kept(summary, members_of(found.families))
+  }
+
   Summaries { by_path }
+}
+
+proof fn none_is_kept(summary: Summary, members: [Member]) {
+  claim if counts(summary, members) {
+    (summary.need_attention == 0) == keeps_nothing(summary.path, members)
+  }
 }
 
 proof fn all_are_new(summary: Summary, members: [Member]) {
@@ -235,15 +252,7 @@ pub fn Summaries.entries(self, items: [Item]) -> List<Entry> {
   }
 
   var entries = List<Entry>(), listed_folders = Set<Text>()
-  for at, item in items {
-    invariant every done in items[..at] {
-      any entry in entries { stands_for(entry, done, self) }
-    }
-
-    invariant every entry in entries {
-      any each in items { stands_for(entry, each, self) }
-    }
-
+  for item in items {
     invariant every path in listed_folders {
       @by_path.get(path) is some(folder) and entries.has(:new_folder(folder))
     }
