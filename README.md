@@ -47,8 +47,8 @@ For any contents that were read from a family:
 
 For any copies, folders and unreadable parts that were found:
 - Each copy is grouped with just the other copies of the original that its path leads back to.
-- Each copy that needs attention, and each duplicated folder that couldn't be listed, is on its colleague's list. The lists hold nothing else and no more items than that, and a colleague has one list.
-- `--for` never hides a copy that names nobody, or names the reader as they spelled it. Other spellings and aliases are only tested.
+- Each copy that needs attention, and each duplicated folder that couldn't be listed, is on its colleague's list. The lists hold nothing else and no more items than that, and a colleague has one list. Telling which spellings and devices are one colleague's is only tested.
+- `--for` never hides a copy that names nobody, or names the reader as they spelled it. That it leaves out other colleagues' copies is only tested.
 - A duplicated folder is said to hold nothing new just when no part of it was found unreadable and each file in it is identical to or covered by another. Its counts are exact.
 - Each item on a list has an entry of its own, or is inside a folder that has one. Such a folder has no part that was found unreadable, and holds only files that lack an original and have no conflict of their own.
 - The survey ends as all clear just when nothing was found unreadable and none of the reader's copies needs attention.

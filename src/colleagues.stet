@@ -46,7 +46,11 @@ fn Aliases.colleague(self, who: Str) -> Text {
 fn Aliases.key(self, who: Str) -> Text { unicode.name_key(@colleague(who)) }
 
 // The name on the list that a copy belongs on.
-fn Aliases.owner(self, lineage: Lineage) -> Text? { @colleague(try lineage.who) }
+fn Aliases.owner(self, lineage: Lineage) -> Text? {
+  claim (result is none) == (lineage.who is none)
+
+  @colleague(try lineage.who)
+}
 
 fn key_of(name: Text?) -> Text? { unicode.name_key(try name) }
 
