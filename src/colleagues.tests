@@ -1,5 +1,3 @@
-import arrays
-
 table Name       | text: Str    | person: Int {
   ann            | "Ann"        | 0
   ann_shouted    | " ANN "      | 0
@@ -12,7 +10,7 @@ table Name       | text: Str    | person: Int {
 test "two names share a list just when aliases link them, and its title leads back to it" (
   definitions: List<(Name, Name)>,
 ) {
-  var aliases = Aliases.new(), defined = Set<Int>(), groups = [0, 1, 2, 3]
+  var aliases = Aliases.new(), defined = Set<Int>(), groups: List<Int> = [0, 1, 2, 3]
   for (device, name) in definitions {
     definition = "{device.text}={name.text}"
     if not defined.add(device.person) {
@@ -22,7 +20,7 @@ test "two names share a list just when aliases link them, and its title leads ba
 
     aliases.add(definition)
     (from, to) = (groups[device.person], groups[name.person])
-    groups = arrays.map(groups, group => if group == from { to } else { group })
+    groups = groups.map(group => if group == from { to } else { group })
   }
 
   for one in Name.all {
