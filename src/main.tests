@@ -145,6 +145,23 @@ test "a folder of new files takes one entry, unless one of them is another's" wi
   })
 }
 
+test "a colleague isn't all clear while their folder holds another's work" with scenarios {
+  expected = """
+    Ann: 3 copies, 1 needs attention
+      site (Ann 1)/
+        holds a copy that needs attention on another list
+
+    """
+  with_files(duplicated_site, () => {
+    write_file("team/site (Ann 1)/css/main (Cy 2)", "only here\n")
+    expect run_command("{survey_team} --for Ann")
+      == CommandResult { exit_code: 1, stdout: expected }
+    expect run_command(survey_team).stdout.starts_with(expected)
+    expect run_command("{survey_team} --for Ann --alias Cy=Ann").stdout
+      .starts_with("Ann: 3 copies, 1 needs attention\n  site (Ann 1)/css/main (Cy 2)\n")
+  })
+}
+
 test "a duplicated folder that wasn't all seen isn't called covered" with scenarios {
   with_files(duplicated_site, () => {
     locked = "team/site (Ann 1){each("", "/css", "/css/main")}"
