@@ -3,6 +3,7 @@ import cli
 import io
 import system
 import ./colleagues { Aliases, Audience }
+import ./folders
 import ./patterns { Pattern }
 import ./report { shown }
 import ./survey { Survey }
@@ -90,6 +91,21 @@ fn outcome_of(found: Survey, audience: Audience) -> Outcome {
         member.finding is not :needs_attention(_) or not audience.is_concerned_by(member.lineage)
       }
     })
+
+  // **Whoever is all clear can delete their duplicated folders,** whoever's copies are in them.
+  claim if result == :all_clear {
+    every folder in found.copied_folders {
+      if folder.lineage.latest_copy == folder.path and audience.is_concerned_by(folder.lineage) {
+        every family in found.families {
+          every member in family.members {
+            if member.lineage.conflicts > 0 and folders.is_inside(member.path, folder.path) {
+              member.finding is not :needs_attention(_)
+            }
+          }
+        }
+      }
+    }
+  }
 
   claim (result == :incomplete) == (found.gaps.size > 0) and result != :failed
 
