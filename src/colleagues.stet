@@ -2,6 +2,7 @@
 import unicode
 import ./families { Lineage }
 import ./findings { Concern }
+import ./folders { is_inside }
 import ./survey { CopiedFolder, Member, Survey }
 
 // A tool may name a device or an account, and one colleague may have several.
@@ -91,6 +92,35 @@ spec fn is_about_folder(item: Item, folder: CopiedFolder) -> Bool {
     and folder.listing_failure == reason
 }
 
+// The folder is a duplicate, and deleting it would destroy something that's on another list.
+spec fn holds_others(found: Survey, folder: CopiedFolder, aliases: Aliases) -> Bool {
+  folder.lineage.latest_copy == folder.path and any item: Item {
+    needs_attention(found, item)
+      and item.lineage.conflicts > 0
+      and is_inside(item.path, folder.path)
+      and key_of(aliases.owner(item.lineage)) != key_of(aliases.owner(folder.lineage))
+  }
+}
+
+spec fn is_about_host(item: Item, folder: CopiedFolder) -> Bool {
+  item.path.bytes == folder.path.bytes + ['/']
+    and item.lineage == folder.lineage
+    and item.dependents == 0
+    and item.concern is :holds_others
+}
+
+// The audience's folders that hold others' copies.
+spec fn hosts(found: Survey, audience: Audience) -> [CopiedFolder] {
+  found.copied_folders.filter(
+    each => audience.is_concerned_by(each.lineage) and holds_others(found, each, audience.aliases)
+  )
+}
+
+spec fn is_due(found: Survey, audience: Audience, item: Item) -> Bool {
+  (needs_attention(found, item) and audience.is_concerned_by(item.lineage))
+    or hosts(found, audience).any(folder => is_about_host(item, folder))
+}
+
 spec fn attention_count(found: Survey, audience: Audience) -> Int {
   found.families.sum(family => attention_among(family.members, audience))
     + unlisted_among(found.copied_folders, audience)
@@ -107,15 +137,15 @@ spec fn unlisted_among(folders: [CopiedFolder], audience: Audience) -> Int {
 }
 
 spec fn belongs_on(list: Worklist, item: Item, audience: Audience) -> Bool {
-  audience.is_concerned_by(item.lineage)
-    and key_of(list.name) == key_of(audience.aliases.owner(item.lineage))
+  key_of(list.name) == key_of(audience.aliases.owner(item.lineage))
 }
 
 // Returns the lists in order of name, with the nameless one last.
 pub fn worklists(found: Survey, audience: Audience) -> List<Worklist> {
-  // **Nothing is left off.** All that needs attention and concerns the audience is on a list.
+  // **Nothing is left off.** All that needs attention and concerns the audience is on a list,
+  // and so is each folder of theirs that holds what's on another list.
   claim every item: Item {
-    if needs_attention(found, item) and audience.is_concerned_by(item.lineage) {
+    if is_due(found, audience, item) {
       any list in result { list.items.has(item) }
     }
   }
@@ -123,12 +153,13 @@ pub fn worklists(found: Survey, audience: Audience) -> List<Worklist> {
   // **A list has nothing else,** and nothing that's another colleague's.
   claim every list in result {
     every item in list.items {
-      needs_attention(found, item) and belongs_on(list, item, audience)
+      is_due(found, audience, item) and belongs_on(list, item, audience)
     }
   }
 
   // **Nothing is listed twice.**
-  claim result.sum(list => list.items.size) == attention_count(found, audience)
+  claim result.sum(list => list.items.size)
+    == attention_count(found, audience) + hosts(found, audience).size
 
   // **A colleague has one list.**
   claim every later in 0..result.size {
@@ -136,7 +167,7 @@ pub fn worklists(found: Survey, audience: Audience) -> List<Worklist> {
   }
 
   var lists = empty_lists(found, audience)
-  items = items_for(found, audience)
+  items = due_items(found, audience)
   for at, item in items {
     invariant lists.values().sum(list => list.items.size) == at
     invariant every key, list in lists { key == key_of(list.name) }
@@ -149,11 +180,33 @@ pub fn worklists(found: Survey, audience: Audience) -> List<Worklist> {
     }
 
     name = audience.aliases.owner(item.lineage)
-    lists.get_or_insert(key_of(name), Worklist { name }).items.push(item)
+    edit list = lists.get_or_insert(key_of(name), Worklist { name })
+    list.items.push(item)
+    if item.concern is :holds_others { list.copy_count += 1 }
   }
 
   in_order = lists.entry_list().sorted_by(entry => (entry.key is none, entry.key else ""))
   in_order.map(entry => entry.value)
+}
+
+fn due_items(found: Survey, audience: Audience) -> List<Item> {
+  claim every item: Item { result.has(item) == is_due(found, audience, item) }
+  claim result.size == attention_count(found, audience) + hosts(found, audience).size
+
+  items_for(found, audience) + host_items(find_hosts(found, audience))
+}
+
+fn host_items(folders: [CopiedFolder]) -> List<Item> {
+  claim result.size == folders.size
+  claim every item: Item {
+    result.has(item) == folders.any(folder => is_about_host(item, folder))
+  }
+
+  folders.map(folder => Item {
+    path: "{folder.path}/",
+    lineage: folder.lineage,
+    concern: :holds_others,
+  })
 }
 
 fn items_for(found: Survey, audience: Audience) -> List<Item> {
@@ -210,6 +263,85 @@ fn folder_items(folders: [CopiedFolder], audience: Audience) -> List<Item> {
     if not audience.is_concerned_by(folder.lineage) { return none }
     Item { path: "{folder.path}/", lineage: folder.lineage, concern: :unreadable(reason) }
   })
+}
+
+// A colleague who's told that nothing needs them will delete their folders, with all that's inside.
+fn find_hosts(found: Survey, audience: Audience) -> List<CopiedFolder> {
+  claim result == hosts(found, audience)
+
+  aliases = audience.aliases
+  owners = owners_by_folder(items_for(found, Audience { aliases, reader: none }), aliases)
+  var hosting = List<CopiedFolder>()
+  for at, folder in found.copied_folders {
+    invariant hosting == found.copied_folders[..at].filter(
+      each => audience.is_concerned_by(each.lineage) and holds_others(found, each, audience.aliases)
+    )
+
+    is_host = folder.lineage.latest_copy == folder.path
+      and has_other_owner(owners, folder.path, key_of(aliases.owner(folder.lineage)))
+    prove is_host == holds_others(found, folder, aliases)
+    if is_host and audience.is_concerned_by(folder.lineage) { hosting.push(folder) }
+  }
+
+  hosting
+}
+
+fn has_other_owner(owners: Map<Text, Set<Text?>>, folder: Text, owner: Text?) -> Bool {
+  claim result == any key: Text? { key != owner and has_owner(owners, folder, key) }
+
+  owners.get(folder) is some(keys) and keys.any(key => key != owner)
+}
+
+// Whose items are in each folder, however deep.
+fn owners_by_folder(items: [Item], aliases: Aliases) -> Map<Text, Set<Text?>> {
+  claim every folder: Text {
+    every key: Text? {
+      has_owner(result, folder, key) == items.any(item => is_in_for(item, folder, key, aliases))
+    }
+  }
+
+  var owners = Map<Text, Set<Text?>>()
+  for done, item in items {
+    invariant every folder: Text {
+      every key: Text? {
+        has_owner(owners, folder, key)
+          == items[..done].any(each => is_in_for(each, folder, key, aliases))
+      }
+    }
+
+    add_owner(edit owners, item.path, key_of(aliases.owner(item.lineage)))
+  }
+
+  owners
+}
+
+spec fn has_owner(owners: Map<Text, Set<Text?>>, folder: Text, key: Text?) -> Bool {
+  owners.get(folder) is some(keys) and keys.has(key)
+}
+
+spec fn is_in_for(item: Item, folder: Text, key: Text?, aliases: Aliases) -> Bool {
+  is_inside(item.path, folder) and key_of(aliases.owner(item.lineage)) == key
+}
+
+fn add_owner(edit owners: Map<Text, Set<Text?>>, path: Str, owner: Text?) {
+  claim every folder: Text {
+    every key: Text? {
+      has_owner(owners, folder, key)
+        == (has_owner(old owners, folder, key) or (key == owner and is_inside(path, folder)))
+    }
+  }
+
+  for at, byte in path.bytes {
+    invariant every folder: Text {
+      every key: Text? {
+        has_owner(owners, folder, key)
+          == (has_owner(old owners, folder, key)
+            or (key == owner and folder.size < at and is_inside(path, folder)))
+      }
+    }
+
+    if byte == '/' { _ = owners.get_or_insert(path[..at], Set()).add(owner) }
+  }
 }
 
 // Counts each colleague's copies. Even an empty folder gives its colleague a list.

@@ -20,7 +20,8 @@ pub type Concern =
   | diverges(new_lines: Int, first_line_number: Int)
   | rearranged  // Each line is in the original, but not as often or not in that order.
   | binary
-  | not_regular  // It or its original is a link, a pipe, a socket or a device.
+  | not_regular   // It or its original is a link, a pipe, a socket or a device.
+  | holds_others  // It's a duplicated folder, and something in it is on another list.
 
 spec fn is_kept(finding: Finding) -> Bool { finding is :original | :needs_attention(_) }
 

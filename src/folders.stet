@@ -31,7 +31,7 @@ pub spec fn was_all_seen(folder: Str, gaps: [Gap]) -> Bool {
   every gap in gaps { gap.path != folder and not is_inside(gap.path, folder) }
 }
 
-spec fn keeps_nothing(folder: Str, members: [Member]) -> Bool {
+pub spec fn keeps_nothing(folder: Str, members: [Member]) -> Bool {
   every member in members {
     if is_inside(member.path, folder) { member.finding is :identical(_) | :covered(_) }
   }
@@ -56,7 +56,7 @@ spec fn all_count(by_path: Map<Text, Summary>, members: [Member]) -> Bool {
   every path, summary in by_path { summary.path == path and counts(summary, members) }
 }
 
-spec fn members_of(families: [ExaminedFamily]) -> [Member] {
+pub spec fn members_of(families: [ExaminedFamily]) -> [Member] {
   families.flat_map(family => family.members)
 }
 

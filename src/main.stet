@@ -3,7 +3,7 @@ import cli
 import io
 import system
 import ./colleagues { Aliases, Audience }
-import ./folders
+import ./folders { keeps_nothing, members_of }
 import ./patterns { Pattern }
 import ./report { shown }
 import ./survey { Survey }
@@ -85,27 +85,19 @@ fn parse_aliases(definitions: [Text]) -> Aliases {
 
 fn outcome_of(found: Survey, audience: Audience) -> Outcome {
   // **All clear means all clear.** Everything was seen, and no copy of the audience's needs them.
+  // They can delete their duplicated folders too, whoever's copies are in them.
   claim (result == :all_clear)
-    == (found.gaps.size == 0 and every family in found.families {
-      every member in family.members {
-        member.finding is not :needs_attention(_) or not audience.is_concerned_by(member.lineage)
-      }
-    })
-
-  // **Whoever is all clear can delete their duplicated folders,** whoever's copies are in them.
-  claim if result == :all_clear {
-    every folder in found.copied_folders {
-      if folder.lineage.latest_copy == folder.path and audience.is_concerned_by(folder.lineage) {
-        every family in found.families {
-          every member in family.members {
-            if member.lineage.conflicts > 0 and folders.is_inside(member.path, folder.path) {
-              member.finding is not :needs_attention(_)
-            }
-          }
+    == (found.gaps.size == 0
+      and every family in found.families {
+        every member in family.members {
+          member.finding is not :needs_attention(_) or not audience.is_concerned_by(member.lineage)
         }
       }
-    }
-  }
+      and every folder in found.copied_folders {
+        if audience.is_concerned_by(folder.lineage) {
+          keeps_nothing(folder.path, members_of(found.families))
+        }
+      })
 
   claim (result == :incomplete) == (found.gaps.size > 0) and result != :failed
 
@@ -116,6 +108,14 @@ fn outcome_of(found: Survey, audience: Audience) -> Outcome {
       if member.finding is :needs_attention(_) and audience.is_concerned_by(member.lineage) {
         return :needs_attention
       }
+    }
+  }
+
+  summaries = folders.summarize(found)
+  for folder in found.copied_folders {
+    summary = summaries.by_path.get(folder.path) else panic("each copied folder has a summary")
+    if audience.is_concerned_by(folder.lineage) and not summary.is_covered() {
+      return :needs_attention
     }
   }
 

@@ -77,6 +77,7 @@ pub fn Place.path(self, day: Day?) -> Text {
 fn Place.original(self) -> Text { @names.map(name => name.0).join("/") }
 fn Place.marks(self) -> List<Mark> { @names.flat_map(name => name.1) }
 fn Place.is_copy(self) -> Bool { not @marks().is_empty() }
+fn Place.is_marked(self) -> Bool { not @names[@names.size - 1].1.is_empty() }
 pub fn Place.cut_to(self, depth: Size) -> Place { Place { names: @names.first_items(depth) } }
 
 // The outermost comes first.
@@ -232,7 +233,12 @@ const denied = "couldn't be read: access is denied"
 
 pub fn Model.exit_code(self, request: Request) -> Int {
   if @team.gap() is not none { return 3 }
-  if @team.files.any(file => request.shows(file.place) and @is_kept(file.place)) { 1 } else { 0 }
+  kept = @team.files.map(file => file.place).filter(place => @is_kept(place))
+  if kept.any(place => request.shows(place) or place.folders().any(each => request.shows(each))) {
+    1
+  } else {
+    0
+  }
 }
 
 pub fn Model.stderr(self) -> Text {
@@ -249,8 +255,7 @@ pub fn Model.remarks_by_family(self, request: Request) -> Map<Text, Text> {
   }
 
   for folder in @team.seen_folders() {
-    is_marked = not folder.names[folder.names.size - 1].1.is_empty()
-    if is_marked and request.shows(folder) {
+    if folder.is_marked() and request.shows(folder) {
       remarks["{@team.path(folder)}/"] = @folder_remark(folder)
     }
   }
@@ -299,12 +304,23 @@ fn Model.list_of(self, owner: Text?, request: Request) -> Text {
     .filter(place => place.is_copy() and request.owner(place) == owner)
   locked = @team.seen_folders()
     .filter(place => @team.is_locked(place) and place.is_copy() and request.owner(place) == owner)
+  hosts = @team.seen_folders()
+    .filter(place => request.owner(place) == owner and @holds_others(place, request))
   entries = copies.filter(place => @is_kept(place)).map(place => @entry(place))
     + locked.map(folder => "  {@team.path(folder)}/\n    {denied}\n")
+    + hosts.map(folder => "  {@team.path(folder)}/\n    {holds_others}\n")
 
-  count = (copies.size + locked.size).with_noun("copy", "copies")
+  count = (copies.size + locked.size + hosts.size).with_noun("copy", "copies")
   "{owner else "(no colleague named)"}: {count}, {entries.size.with_noun("needs", "need")} attention\n"
     + Set.of(entries).keys().sorted().join("")
+}
+
+const holds_others = "holds a copy that needs attention on another list"
+
+fn Model.holds_others(self, folder: Place, request: Request) -> Bool {
+  listed = @team.files_in(folder).map(file => file.place).filter(place => @is_kept(place))
+    + @team.seen_folders().filter(place => @team.is_locked(place) and place.folders().has(folder))
+  folder.is_marked() and listed.any(place => request.owner(place) != request.owner(folder))
 }
 
 fn Model.entry(self, place: Place) -> Text {

@@ -129,6 +129,7 @@ fn explain(concern: Concern, original_path: Str) -> Text {
     :rearranged => "reorders or repeats lines of {original}"
     :binary => "differs from {original}, and they aren't both text"
     :not_regular => "may differ from {original}, and they aren't both regular files"
+    :holds_others => "holds a copy that needs attention on another list"
   }
 }
 

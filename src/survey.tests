@@ -60,10 +60,14 @@ fn survey_team() -> Survey {
   run("team", [patterns.parse(`{name} ({who} {number}){ext}`)], [])
 }
 
-// Each path that's on a list, with the name on that list.
+// Each file that's on a list, with the name on that list.
 fn listed(found: Survey) -> List<(Text, Text?)> {
   lists = colleagues.worklists(found, Audience { aliases: Aliases.new(), reader: none })
-  lists.flat_map(list => list.items.map(item => (item.path, list.name)))
+  lists.flat_map(
+    list => list.items
+      .filter(item => item.concern is not :holds_others)
+      .map(item => (item.path, list.name))
+  )
 }
 
 test "the originals and the listed copies hold all the work, with none to spare" (
