@@ -1,4 +1,5 @@
 // These tests run the real main on a simulated machine.
+import io
 import sim
 import server/scenarios { CommandResult, main_host, run_command, write_file }
 import ./model { Day, Folders, Model, Request, Team, remarks_in }
@@ -249,6 +250,22 @@ test "files that change during the survey aren't compared across the change" wit
     if operation == 60 { expect change is none }  // So no operation was left out.
     expect outcome.stdout.starts_with("Ann: 1 copy, 1 needs attention\n")
   })
+}
+
+test "a folder that's renamed during the walk isn't overlooked" with scenarios {
+  with_files(
+    [("team/d/a", "1\n"), ("team/d (Ann 1)/a", "1\n"), ("team/d (Ann 1)/y/b", "2\n")],
+    () => {
+      (outcome, _) = sim.pause_at_file_operation(
+        each(1..=30),
+        1m,
+        () => run_command("{survey_team} --families"),
+        _ => io.rename("team/d (Ann 1)/y", "team/d (Ann 1)/z"),
+      )
+
+      expect not outcome.stdout.contains("holds nothing new")
+    },
+  )
 }
 
 test "whichever disk call fails, new work is never reported as all clear" with scenarios {
