@@ -268,6 +268,31 @@ test "a folder that's renamed during the walk isn't overlooked" with scenarios {
   )
 }
 
+// The work is a copy wherever it goes, by its own name or by its folder's. It moves to a part of
+// the walk that's done, under way or still to come.
+test "work that moves at any moment of the survey is reported" with scenarios {
+  (top, name) = each(("team/d (Ann 1)", "work"), ("team/d", "work (Ann 1)"))
+  (from, to) =
+    ("{top}/m{each("", "/{name}")}", "{top}/{each("a/", "", "z/")}{each("b", "y")} {name}")
+  operation = each(1..=100)
+  with_files([], () => {
+    write_file("{top}/m/{name}", "only here\n")
+    main_host().edit_disk(disk => {
+      for folder in ["{top}/a", "{top}/z"] { disk.folders[folder] = true }
+    })
+
+    (outcome, move) = sim.pause_at_file_operation(
+      operation,
+      1m,
+      () => run_command(survey_team),
+      _ => io.Folder.open_to_edit(".").rename(from, to),
+    )
+
+    if operation == 100 { expect move is none }  // So no operation was left out.
+    expect outcome.exit_code == 1 and outcome.stdout.contains("work")
+  })
+}
+
 test "whichever disk call fails, new work is never reported as all clear" with scenarios {
   with_files([("team/d/a", "1\n"), ("team/d (Ann 1)/a", "1\n2\n")], () => {
     call = each(0..=80)
