@@ -29,7 +29,8 @@
 - Only contents are compared, and not permissions, owners or extended attributes.
 - A symbolic link inside the folder is never followed, and is identical only to a link with the same target. A pipe, a socket or a device is never opened, and is identical to nothing.
 - A file counts as unreadable if it changes while its family is read, or if a program has it open for writing. Linux reveals the latter only on a local disk, to the file's owner or root.
-- A folder counts as unreadable if the walk can't finish it, which happens when a folder changes while the walk is more than about 64 levels below it.
+- The folder is walked twice, and all that either walk finds is surveyed. So something that moves during the survey may be reported under both its names.
+- A folder counts as unreadable if a walk can't finish it. That happens when it moves just as it's opened, or when a folder changes while the walk is more than about 64 levels below it.
 - `--tool` leaves out that tool's store of old files at the top of the folder, which is .dropbox.cache or .stversions.
 - A name that's nothing but a conflict's mark isn't a copy.
 - In a report, a name's control characters and invalid bytes are written as `\xNN`, and a backslash as `\\`.

@@ -16,6 +16,21 @@ pub data Listing { files: List<Text> = [], folders: List<Text> = [], gaps: List<
 
 // `skipped` names folders at the top that are left out.
 pub fn list(top: io.Folder, skipped: [Text]) -> Listing {
+  // A walk silently misses what moves from ahead of it to behind it, but the next walk finds that.
+  var listing = walk_once(top, skipped)
+  again = walk_once(top, skipped)
+  if again != listing { listing.include(again) }
+  listing
+}
+
+fn Listing.include(edit self, other: Listing) {
+  @files = Set.of(@files + other.files).keys()
+  @folders = Set.of(@folders + other.folders).keys()
+  failed = Set.of(@gaps.map(gap => gap.path))
+  @gaps.append(other.gaps.filter(gap => not failed.has(gap.path)))
+}
+
+fn walk_once(top: io.Folder, skipped: [Text]) -> Listing {
   var walk = Walk {}
   file_trees.walk_in(top, entry => walk.visit(entry, skipped))
   walk.finish()

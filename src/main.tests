@@ -284,12 +284,18 @@ test "work that moves at any moment of the survey is reported" with scenarios {
     (outcome, move) = sim.pause_at_file_operation(
       operation,
       1m,
-      () => run_command(survey_team),
+      () => run_command("{survey_team} --families"),
       _ => io.Folder.open_to_edit(".").rename(from, to),
     )
 
     if operation == 100 { expect move is none }  // So no operation was left out.
-    expect outcome.exit_code == 1 and outcome.stdout.contains("work")
+    expect outcome.stdout.contains("work")
+    if outcome.stderr.is_empty() {
+      expect outcome.exit_code == 1
+    } else {
+      expect outcome.exit_code == 3  // The folder moved just as it was being opened.
+        and outcome.stderr.starts_with("conflicts: couldn't read {from.trim_prefix("team/")}: ")
+    }
   })
 }
 
