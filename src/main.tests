@@ -184,6 +184,22 @@ test "an empty duplicated folder is reported, and needs nobody" with scenarios {
   })
 }
 
+test "one of the empty copies of a missing folder is kept" with scenarios {
+  expected = """
+    Ann: 1 copy, 1 needs attention
+      d (Ann 1)/
+        no original was found at d/
+
+    Bo: 0 copies, 0 need attention
+
+    """
+  with_files([("team/a", "")], () => {
+    io.make_folders("team/d (Ann 1)")
+    io.make_folders("team/d (Bo 1)")
+    expect run_command(survey_team) == CommandResult { exit_code: 1, stdout: expected }
+  })
+}
+
 test "a tool brings its patterns, and its own folder is left out" with scenarios {
   name = "a.sync-conflict-20270102-093000-K7XQ2LM.c"
   with_files([("team/a.c", "x")], () => {
