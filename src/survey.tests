@@ -109,3 +109,42 @@ test "the files' times make no difference" (timed: List<(Planted, u32)>) {
 
   expect survey_team() == before
 }
+
+// It's d/e if there's an `inner`, and otherwise d.
+data PlantedFolder { outer: Mark, inner: Mark?, has_file: Bool }
+
+test "a duplicated folder's family keeps a member, and no empty one to spare" (
+  planted: List<PlantedFolder>,
+) {
+  io.make_folders("team")
+  var original_of = Map<Text, Text>()
+  for folder in planted {
+    var path = "d{folder.outer.text}"
+    original_of[path] = "d"
+    if folder.inner is some(mark) {
+      path.add("/e{mark.text}")
+      original_of[path] = "d/e"
+    }
+
+    io.Folder.open_to_edit("team").make_folders(path)
+    if folder.has_file { Fs.write_file("team/{path}/a", "") }
+  }
+
+  found = survey_team()
+  summaries = folders.summarize(found)
+  kept = original_of.filter(
+    (path, _) => not (summaries.by_path.get(path) is some(summary) and summary.is_covered())
+  )
+  for path, original in original_of {
+    if path.ends_with(")") { expect kept.values().has(original) }
+  }
+
+  // A folder is only listed for its own sake if nothing else shows that it existed.
+  entries = listed(found).map(entry => entry.0)
+  for entry in entries {
+    original = try original_of.get(entry.strip_suffix("/") else continue)
+    expect not original_of.has(original)
+    expect entries.count(other => original_of.get(other.trim_suffix("/")) == original) == 1
+    expect not planted.any(each => each.has_file and (original == "d" or each.inner is not none))
+  }
+}
