@@ -23,9 +23,9 @@
 - An alias of an alias is followed to its end, whatever order they're given in.
 - Of copies that hold the same work, the one with the fewest conflicts in its path is kept, then the first by colleague's name, then the first by its marks without their times, and then the first by its bytes. So of two marks that are otherwise alike, the lower counter wins. Every machine that uses the same patterns makes the same choice.
 - All that `{date}`, `{number}` and `{any}` match is taken for a time, except a counter. That's a last number of one or two digits that stands alone, follows just a date, or is in brackets, as in `2027-01-02 1` or `09.30 (1)`.
-- A family without an original still needs a person, even if its only copy is empty. A lone copy isn't opened.
+- A family without an original still needs a person, even if its only copy is an empty file or folder. A lone copy isn't opened.
 - A folder of several files that all lack originals takes one entry on its colleague's list.
-- An empty file is text with no lines, so any kept text covers it. An empty folder holds no work.
+- An empty file is text with no lines, so any kept text covers it. An empty folder holds no work, so a new one inside a duplicated folder isn't reported.
 - Only contents are compared, and not permissions, owners or extended attributes.
 - A symbolic link inside the folder is never followed, and is identical only to a link with the same target. A pipe, a socket or a device is never opened, and is identical to nothing.
 - A file counts as unreadable if it changes while its family is read, or if a program has it open for writing. Linux reveals the latter only on a local disk, to the file's owner or root.

@@ -87,6 +87,28 @@ pub fn group(naming: [Pattern], files: [Text]) -> List<Family> {
   found
 }
 
+// A folder's family keeps a member by keeping the files in it. This returns the families that have
+// neither an original nor a file, each as just the copy to keep. Their paths end with a slash.
+// `accounted` has paths whose folders need no such help.
+pub fn of_empty_folders(copied_folders: [Relative], accounted: [Text]) -> List<Family> {
+  var occupied = Set<Text>()
+  for path in accounted {
+    var folder = folder_and_name(path).0
+    while occupied.add(folder) { folder = folder_and_name(folder).0 }
+  }
+
+  var empty = copied_folders.filter(
+    each => each.lineage.latest_copy == each.path and not occupied.has(each.lineage.original)
+  )
+  empty.sort_with((a, b) => a.lineage.comes_before(b.lineage))
+  empty.group_by(each => "{each.lineage.original}/").map((original, members) => Family {
+    original,
+    members: [
+      Relative { path: "{members[0].path}/", lineage: Lineage { ..members[0].lineage, original } },
+    ],
+  })
+}
+
 fn gather(copies: [Relative], files: [Text]) -> Map<Text, List<Relative>> {
   // **No copy is left out of its family,** and none is compared with another file's copies.
   claim are_gathered(copies, result)

@@ -23,7 +23,10 @@ pub data Survey {
 pub fn run(folder: Path, naming: [Pattern], skipped: [Text]) -> Survey {
   top = io.Folder.open_to_read(folder)
   listing = disk.list(top, skipped)
-  grouped = families.group(naming, listing.files)
+  copied = copied_folders(naming, listing)
+  var grouped = families.group(naming, listing.files)
+  grouped.append(empty_families(listing, copied, grouped))
+  grouped.sort_by(family => family.original[..])
 
   var examined = List<ExaminedFamily>(), gaps = listing.gaps
   for (family, unread) in cores.map(grouped, family => examine(top, family)) {
@@ -31,7 +34,7 @@ pub fn run(folder: Path, naming: [Pattern], skipped: [Text]) -> Survey {
     gaps.extend(unread)
   }
 
-  Survey { families: examined, copied_folders: copied_folders(naming, listing), gaps }
+  Survey { families: examined, copied_folders: copied, gaps }
 }
 
 fn copied_folders(naming: [Pattern], listing: disk.Listing) -> List<CopiedFolder> {
@@ -41,6 +44,23 @@ fn copied_folders(naming: [Pattern], listing: disk.Listing) -> List<CopiedFolder
     lineage: folder.lineage,
     listing_failure: failures.get(folder.path),
   })
+}
+
+// A folder is accounted for if it's there under its own name, or a copy of it has a file or
+// couldn't be listed.
+fn empty_families(
+  listing: disk.Listing,
+  copied: [CopiedFolder],
+  of_files: [Family],
+) -> List<Family> {
+  unlisted = copied.filter(folder => folder.listing_failure is not none)
+  accounted = listing.folders.map(path => "{path}/")
+    + of_files.map(family => family.original)
+    + unlisted.map(folder => "{folder.lineage.original}/")
+  families.of_empty_folders(
+    copied.map(folder => Relative { path: folder.path, lineage: folder.lineage }),
+    accounted,
+  )
 }
 
 // Also returns the members that couldn't be read.
