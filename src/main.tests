@@ -404,3 +404,14 @@ test "the same one of two copies with the same work is kept on every date" with 
       .starts_with("Ann: 2 copies, 1 needs attention\n  {first}\n")
   })
 }
+
+test "the dates of a colleague's two duplicated folders don't decide whether one can go"
+    with scenarios {
+  fuller = "d (Ann's conflicted copy 2027-01-10)"
+  lesser = "d (Ann's conflicted copy 2027-01-{each(2, 3, 4, 5, 11, 12, 13, 14).zero_pad(2)})"
+  with_files([("team/d/a", "old\n")], () => {
+    for path in ["{fuller}/a", "{fuller}/b", "{lesser}/a"] { write_file("team/{path}", "new\n") }
+    expect run_command("team --tool dropbox --families").stdout
+      .contains("  {lesser}/\n    holds nothing new")
+  })
+}
