@@ -4,6 +4,7 @@ import file_details
 import system { FakeDisk, FileTime }
 import ./colleagues { Aliases, Audience }
 import ./folders
+import ./report { View }
 
 with Fs, Disk, FileInfo, FileControl = FakeDisk.new()
 
@@ -147,4 +148,39 @@ test "a duplicated folder's family keeps a member, and no empty one to spare" (
     expect entries.count(other => original_of.get(other.trim_suffix("/")) == original) == 1
     expect not planted.any(each => each.has_file and (original == "d" or each.inner is not none))
   }
+}
+
+// All the marks are Ann's, so only their times tell them apart.
+type Time = Int where 0 <= it <= 2
+data Timed { outer: Time, inner: Time?, own: Time?, is_second_family: Bool, line: Line? }
+
+// The entries of both reports without their times, which are counted from `start`. A file that has
+// no line is left out, but its folders aren't.
+fn timeless_entries(top: Str, files: [Timed], start: Int) -> List<Text> {
+  io.make_folders("./{top}")
+  for file in files {
+    marks = [file.outer, file.inner, file.own].map(time => if time is some(later) {
+      " (Ann {start + later})"
+    } else {
+      ""
+    })
+
+    folder = "d{marks[0]}/e{marks[1]}"
+    io.Folder.open_to_edit("./{top}").make_folders(folder)
+    name = if file.is_second_family { "b" } else { "a" }
+    if file.line is some(line) { Fs.write_file("{top}/{folder}/{name}{marks[2]}", line.text) }
+  }
+
+  found = run("./{top}", [patterns.parse(`{name} ({who} {number})`)], [])
+  everyone = Audience { aliases: Aliases.new(), reader: none }
+  var text = View.all.map(view => report.text(found, view, everyone)).join("")
+  for later in 0..=2 { text = text.replace("(Ann {start + later})", "(Ann)") }
+  text.replace("\n    ", ": ").lines().map(entry => "{entry}").sorted()
+}
+
+test "other times in the names change nothing in a report but those names" (
+  files: List<Timed>,
+  days: u16,
+) {
+  expect timeless_entries("later", files, 1000 + days) == timeless_entries("team", files, 1000)
 }
