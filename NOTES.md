@@ -1,7 +1,7 @@
 # Notes
 
 ## Open questions
-- **Which of two twins is kept, when only their times tell them apart?** Twins have the same bytes, and the same marks at the same places in their paths but for the times. Swapping their times gives the same two files, so no choice of one can be blind to time (rule 4), and keeping both would break rule 5. Taken as a lot, drawn by digests of the first part in which their paths differ. It favors neither the older nor the newer, and the bytes that are kept and the colleague who's asked are the same either way. But other dates may draw the other name.
+- **Which of two twins is kept, when only their times tell them apart?** Twins are two files, or two whole folders, that are alike in everything but the times in their names. Swapping their times gives the same two, so no choice of one can be blind to time (rule 4). Taken as a lot, drawn by digests of their names. It favors neither the older nor the newer, and the report is the same either way but for those times. The alternative is to keep both and ask their colleague, which would break rule 5.
 - **Should the program delete the copies that hold nothing new?** The spec calls it a survey, so it only reports. "Kept" is its advice.
 - **Is a line's ending part of the line?** Taken as no, since colleagues use different systems. LF, CR LF, a missing last newline and a byte-order mark make no difference to "covered". Every other byte does.
 - **What is text?** Taken as UTF-8 with no ASCII control characters but tab, LF, CR and form feed. Anything else, including UTF-16 and Latin-1, is binary, which errs toward asking a person.
@@ -21,9 +21,9 @@
 - A copy belongs to the colleague of the latest conflict in its own name, or, if its name has none, in that of the nearest duplicated folder around it. "Latest" goes by position in the name, and never by date. It's the last mark, except that a tool such as Syncthing takes its own mark for an extension if the name has no other, and puts the next before it.
 - Colleagues' names are compared without regard to case or how accents are encoded. File names and patterns are compared exactly.
 - An alias of an alias is followed to its end, whatever order they're given in.
-- Of copies that hold the same work, the one with the fewest conflicts in its path is kept, then the first by colleague's name, then the first by its marks without their times, and then the first by its bytes. So of two marks that are otherwise alike, the lower counter wins. Every machine that uses the same patterns makes the same choice.
+- Of copies that hold the same work, the one with the fewest conflicts in its path is kept, then the first by colleague's name, then the first by its marks without their times, and then the first by its bytes. So of two marks that are otherwise alike, the lower counter wins. If the copies are in two folders whose marks differ only in time, the folder with more in it wins, and then a digest of their contents decides. Every machine that has the same files and patterns makes the same choice.
 - All that `{date}`, `{number}` and `{any}` match is taken for a time, except a counter. That's a last number of one or two digits that stands alone, follows just a date, or is in brackets, as in `2027-01-02 1` or `09.30 (1)`.
-- A family without an original still needs a person, even if its only copy is an empty file or folder. A lone copy isn't opened.
+- A family without an original still needs a person, even if its only copy is an empty file or folder. A lone copy isn't reported as unreadable, since there's nothing to compare it with.
 - A folder of several files that all lack originals takes one entry on its colleague's list.
 - An empty file is text with no lines, so any kept text covers it. An empty folder holds no work, so a new one inside a duplicated folder isn't reported.
 - Only contents are compared, and not permissions, owners or extended attributes.

@@ -43,7 +43,7 @@ For any contents that were read from a family:
 - Each different version of a binary file is kept, and so is anything that couldn't be read. Every kept copy needs attention.
 - The family keeps at least one member, and always its original.
 - No copy needs attention if another kept member is identical to it or covers it.
-- Between two copies that hold the same work, the choice goes by their marks without the times, and then by their bytes. A time can only choose between twins that are alike in both (see NOTES.md). Taking the times out of a mark is only tested.
+- Between two copies that hold the same work, the choice goes by their marks without the times, and then by their bytes. Taking the times out of a mark is only tested, and so is the choice between copies that are alike in both.
 
 For any copies, folders and unreadable parts that were found:
 - Each copy is grouped with just the other copies of the original that its path leads back to.
@@ -60,7 +60,7 @@ The proofs begin after the disk and the names have been read, and stop before th
 - Walking and reading the disk, noticing what's unreadable or changes meanwhile, and telling text from binary.
 - Finding a name's original, colleague and times, and putting the original at the head of its family. The built-in patterns are tried on generated copies of copies and duplicated folders, but not against the tools themselves.
 - Passing each step's results to the next, giving a folder of new files just one entry, the report's words and the exit code. On generated folders, both views are compared with a plain model, with `--for`, an alias, copies that name nobody and parts that can't be read.
-- That a file's own times make no difference, and that other dates in the names keep the same files, twins aside.
+- That a file's own times make no difference, and that other times in the names change nothing in a report but those names (see NOTES.md on twins).
 
 ## Size
 On four cores, 300,000 small files take about 4 s and 235 MB, and two 5 GB binaries take 19 s and 13 MB. Texts that differ are held in memory, so three 200 MB versions of a log take 5 s and 1.2 GB. Each copy is compared with each kept one, so a single family of 3,000 diverging copies takes 30 s.

@@ -91,6 +91,17 @@ pub fn read_family(top: io.Folder, paths: [Text]) -> List<Content> {
   found
 }
 
+// A file's digest or a link's target, which only orders twin folders. Nothing's safety rests on it,
+// and reading the file's family reports any failure that matters.
+pub fn tie_breaker(top: io.Folder, path: Str) -> List<u8> {
+  reading = read_digest(top, path) catch _ { return [] }
+  match reading.content {
+    :digest(digest) => copy digest[..]
+    :link(target) => target
+    :text(_) | :unopened | :unreadable(_) => []
+  }
+}
+
 // `before` is from just before the file was first read, and is none once a read has failed.
 type Reading { path: Text, content: Content, before: Metadata? }
 

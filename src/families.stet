@@ -21,6 +21,9 @@ pub Precedence is Ordered
 
 pub data Relative { path: Text, lineage: Lineage }
 
+// What a folder holds, less the times in its names. `size` counts its files and folders.
+pub data Fingerprint { size: Int = 0, digest: List<u8> = [] }
+
 // The original comes first among the members, unless it's missing.
 pub data Family { original: Text, members: List<Relative> }
 
@@ -56,7 +59,7 @@ fn Lineage.of_child(self, naming: [Pattern], path: Str) -> Lineage {
 }
 
 // The folder is "" for a name at the top.
-fn folder_and_name(path: Str) -> (Str, Str) {
+pub fn folder_and_name(path: Str) -> (Str, Str) {
   slash = path.find_last('/') else return ("", path)
   (path[..slash], path[slash + 1..])
 }
@@ -76,11 +79,15 @@ pub fn copies_among(naming: [Pattern], paths: [Text]) -> List<Relative> {
 
 // Returns a family for each original that has a copy among `files`, in order of their paths. A file
 // in a duplicated folder is a copy of the file at the same place in the original folder.
-pub fn group(naming: [Pattern], files: [Text]) -> List<Family> {
+pub fn group(
+  naming: [Pattern],
+  files: [Text],
+  fingerprints: Map<Text, Fingerprint> = Map(),
+) -> List<Family> {
   members_by_original = gather(copies_among(naming, files), files)
   var found = members_by_original.map((original, members) => Family { original, members })
   for edit family in found {
-    family.members.sort_with((a, b) => a.lineage.comes_before(b.lineage))
+    family.members.sort_with((a, b) => a.comes_before(b, fingerprints))
   }
 
   found.sort_by(family => family.original[..])
@@ -90,7 +97,11 @@ pub fn group(naming: [Pattern], files: [Text]) -> List<Family> {
 // A folder's family keeps a member by keeping the files in it. This returns the families that have
 // neither an original nor a file, each as just the copy to keep. Their paths end with a slash.
 // `accounted` has paths whose folders need no such help.
-pub fn of_empty_folders(copied_folders: [Relative], accounted: [Text]) -> List<Family> {
+pub fn of_empty_folders(
+  copied_folders: [Relative],
+  accounted: [Text],
+  fingerprints: Map<Text, Fingerprint>,
+) -> List<Family> {
   var occupied = Set<Text>()
   for path in accounted {
     var folder = folder_and_name(path).0
@@ -100,7 +111,7 @@ pub fn of_empty_folders(copied_folders: [Relative], accounted: [Text]) -> List<F
   var empty = copied_folders.filter(
     each => each.lineage.latest_copy == each.path and not occupied.has(each.lineage.original)
   )
-  empty.sort_with((a, b) => a.lineage.comes_before(b.lineage))
+  empty.sort_with((a, b) => a.comes_before(b, fingerprints))
   empty.group_by(each => "{each.lineage.original}/").map((original, members) => Family {
     original,
     members: [
@@ -134,16 +145,31 @@ spec fn are_gathered(copies: [Relative], members_by_original: Map<Text, List<Rel
     }
 }
 
-fn Lineage.comes_before(self, other: Lineage) -> Bool {
-  (own, others) = (@precedence(), other.precedence())
-  if own == others { @lots() < other.lots() } else { own < others }
+fn Relative.comes_before(self, other: Relative, fingerprints: Map<Text, Fingerprint>) -> Bool {
+  (own, others) = (@lineage.precedence(), other.lineage.precedence())
+  if own != others { return own < others }
+
+  // Where the paths part, they go to twins. The order of those settles it, so that the files of a
+  // duplicated folder all win or all lose.
+  fork = @path.common_prefix(other.path).size
+  standing(@path, fork, fingerprints) < standing(other.path, fork, fingerprints)
 }
 
-// Orders copies whose marks differ only in their times. Sorting by name would always favor the
+// Ranks the twin whose name in `path` includes the byte at `fork`. The fuller folder comes first.
+fn standing(
+  path: Str,
+  fork: Size,
+  fingerprints: Map<Text, Fingerprint>,
+) -> (Int, List<u8>, List<List<u8>>) {
+  twin = path[..fork + path.bytes[fork..].find_or_end('/')]
+  fingerprint = fingerprints.get(twin) else Fingerprint {}
+  (-fingerprint.size, fingerprint.digest, lots(twin))
+}
+
+// Orders twins that nothing but their times tells apart. Sorting by name would always favor the
 // oldest. A digest favors no date, and is the same on every colleague's machine, so two people
 // never each give up the copy that the other relies on. Each number has its own digest, so that one
-// which both names have can't sway the order. They're taken from `latest_copy`, so that the files
-// of a duplicated folder all win or all lose.
-fn Lineage.lots(self) -> List<List<u8>> {
-  @latest_copy.bytes.chunks_by(byte => byte.is_digit()).map(run => copy sha256.sha256(run)[..])
+// which both names have can't sway the order.
+fn lots(path: Str) -> List<List<u8>> {
+  path.bytes.chunks_by(byte => byte.is_digit()).map(run => copy sha256.sha256(run)[..])
 }

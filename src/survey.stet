@@ -6,6 +6,7 @@ import ./disk { Gap }
 import ./families { Family, Lineage, Relative }
 import ./findings { Finding }
 import ./patterns { Pattern }
+import ./twins
 import ./verdicts { has_work_of, may_win }
 
 // `dependents` counts the copies that can be given up because this member is kept.
@@ -23,9 +24,13 @@ pub data Survey {
 pub fn run(folder: Path, naming: [Pattern], skipped: [Text]) -> Survey {
   top = io.Folder.open_to_read(folder)
   listing = disk.list(top, skipped)
-  copied = copied_folders(naming, listing)
-  var grouped = families.group(naming, listing.files)
-  grouped.append(empty_families(listing, copied, grouped))
+  copied = families.copies_among(naming, listing.folders)
+  fingerprints = twins.fingerprints(top, naming, listing, copied)
+  copied_folders = with_failures(copied, listing.gaps)
+
+  var grouped = families.group(naming, listing.files, fingerprints)
+  accounted = accounted_for(listing, copied_folders, grouped)
+  grouped.append(families.of_empty_folders(copied, accounted, fingerprints))
   grouped.sort_by(family => family.original[..])
 
   var examined = List<ExaminedFamily>(), gaps = listing.gaps
@@ -34,12 +39,12 @@ pub fn run(folder: Path, naming: [Pattern], skipped: [Text]) -> Survey {
     gaps.extend(unread)
   }
 
-  Survey { families: examined, copied_folders: copied, gaps }
+  Survey { families: examined, copied_folders, gaps }
 }
 
-fn copied_folders(naming: [Pattern], listing: disk.Listing) -> List<CopiedFolder> {
-  failures = Map.of(listing.gaps, gap => (gap.path, gap.reason))
-  families.copies_among(naming, listing.folders).map(folder => CopiedFolder {
+fn with_failures(copied: [Relative], gaps: [Gap]) -> List<CopiedFolder> {
+  failures = Map.of(gaps, gap => (gap.path, gap.reason))
+  copied.map(folder => CopiedFolder {
     path: folder.path,
     lineage: folder.lineage,
     listing_failure: failures.get(folder.path),
@@ -47,20 +52,12 @@ fn copied_folders(naming: [Pattern], listing: disk.Listing) -> List<CopiedFolder
 }
 
 // A folder is accounted for if it's there under its own name, or a copy of it has a file or
-// couldn't be listed.
-fn empty_families(
-  listing: disk.Listing,
-  copied: [CopiedFolder],
-  of_files: [Family],
-) -> List<Family> {
+// couldn't be listed. Returns a path in each such folder.
+fn accounted_for(listing: disk.Listing, copied: [CopiedFolder], of_files: [Family]) -> List<Text> {
   unlisted = copied.filter(folder => folder.listing_failure is not none)
-  accounted = listing.folders.map(path => "{path}/")
+  listing.folders.map(path => "{path}/")
     + of_files.map(family => family.original)
     + unlisted.map(folder => "{folder.lineage.original}/")
-  families.of_empty_folders(
-    copied.map(folder => Relative { path: folder.path, lineage: folder.lineage }),
-    accounted,
-  )
 }
 
 // Also returns the members that couldn't be read.
