@@ -89,6 +89,16 @@ test "a timeless mark is the same at any time, however that's written" {
     == (try match_latest(naming, "a (Ann, {late})"))
 }
 
+test "a time isn't taken for part of the colleague's name" {
+  expect undo(`{name} ({who} {any}){ext}`, "a (Ann 2027-01-02 09.30).txt")
+    == Undone { source: "a.txt", who: "Ann" }
+}
+
+test "a mark before the name takes none of the name" {
+  expect undo(`Copy by {who} of {name}`, "Copy by Bo of list of things")
+    == Undone { source: "list of things", who: "Bo" }
+}
+
 test "a hostile name is turned away quickly" {
   expect undo(`{name}-{any}-{any}-{any}-{any}-{any}-{any}!`, "!" + "-".repeat(254)) is none
 }
