@@ -99,6 +99,59 @@ test "a mark before the name takes none of the name" {
     == Undone { source: "list of things", who: "Bo" }
 }
 
+table Shape | pattern: Str {
+  spaced    | `{name} ({who} {any})`
+  dashed    | `{name} [{who}-{any}]`
+  comma     | `{name} ({who}, {any})`
+  numbered  | `{name} [{who} {number}]`
+  dated     | `{name} ({date} {who})`
+  worded    | `Copy by {who} of {name}`
+  led       | `[{who} {any}] {name}`
+  date_led  | `{date} {who} - {name}`
+}
+
+table Colleague | who: Str {
+  ann           | "Ann"
+  two_words     | "Ann Li"
+  hyphenated    | "Jean-Luc"
+  device        | "K7XQ2LM"
+}
+
+table Stamp | text: Str {
+  day       | "2027-01-02"
+  minute    | "2027-01-02 09-30"
+  worded    | "2 Jan 2027, 9.30 AM"
+  seconds   | "1798882200"
+}
+
+table Original | text: Str {
+  plain        | "a.c"
+  worded       | "list of things - 2026"
+  bracketed    | "[old 1] plan (B 2).txt"
+}
+
+fn Shape.name_for(self, source: Str, colleague: Colleague, stamp: Stamp) -> Text {
+  @pattern
+    .replace(`{who}`, colleague.who)
+    .replace(`{any}`, stamp.text)
+    .replace(`{date}`, "2027-01-02")
+    .replace(`{number}`, "20270102")
+    .replace(`{name}`, source)
+}
+
+test "a user's own pattern gives back the source and the colleague, after any earlier conflicts" (
+  shape: Shape,
+  original: Original,
+  conflicts: List<(Colleague, Stamp)>,
+) {
+  var source: Text = original.text
+  for (colleague, stamp) in conflicts.first_items(3) {
+    name = shape.name_for(source, colleague, stamp)
+    expect undo(shape.pattern, name) == Undone { source, who: "{colleague.who}" }
+    source = name
+  }
+}
+
 test "a hostile name is turned away quickly" {
   expect undo(`{name}-{any}-{any}-{any}-{any}-{any}-{any}!`, "!" + "-".repeat(254)) is none
 }
