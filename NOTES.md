@@ -18,7 +18,8 @@
 7. The survey changes none of our files.
 
 ## Other rules
-- A copy belongs to the colleague of the latest conflict in its own name, or, if its name has none, in that of the nearest duplicated folder around it. "Latest" goes by position in the name, and never by date. It's the last mark, except that a tool such as Syncthing takes its own mark for an extension if the name has no other, and puts the next before it.
+- A copy belongs to the colleague of the latest conflict in its own name, or, if its name has none, in that of the nearest duplicated folder around it. "Latest" goes by position in the name, and never by date. It's the last mark, or the first if marks go before the name, except that a tool such as Syncthing takes its own mark for an extension if the name has no other, and puts the next before it.
+- If a name fits a pattern in several ways, the extension is as short as it can be, and then `{name}` is as long. `{who}` then stops before its first digit, or else as soon after it as it can. So `{who} {any}` splits `Ann Li 2 Jan` rightly, but not `Ann Jan 2` or `Ann Mac2 2 Jan`, which need fixed text that sets the time apart.
 - Colleagues' names are compared without regard to case or how accents are encoded. File names and patterns are compared exactly.
 - An alias of an alias is followed to its end, whatever order they're given in.
 - Of copies that hold the same work, the one with the fewest conflicts in its path is kept, then the first by colleague's name, then the first by its marks without their times, and then the first by its bytes. So of two marks that are otherwise alike, the lower counter wins. If the copies are in two folders whose marks differ only in time, the folder with more in it wins, and then a digest of their contents decides. Every machine that has the same files and patterns makes the same choice.

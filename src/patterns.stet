@@ -84,8 +84,16 @@ fn Pattern.match_stem(self, name: Str, stem_size: Size, pairs_brackets: Bool) ->
   (stem, extension) = (name[..stem_size], name[stem_size..])
   if not (@has_extension or extension.is_empty()) or not @has_fixed_text_in(stem) { return none }
 
-  var search = Search { pieces: @pieces, stem, pairs_brackets }
+  var search = Search { pieces: @pieces, stem, pairs_brackets, name_start: stem.size }
   if not search.matches_from(0, 0) { return none }
+
+  // A mark that comes before the name leaves it as much as it can, as one after it does.
+  while search.name_start > 0 {
+    var longer = Search { pieces: @pieces, stem, pairs_brackets, name_start: search.name_start - 1 }
+    if not longer.matches_from(0, 0) { break }
+    search = longer
+  }
+
   Match {
     source: search.name + extension,
     who: search.who,
@@ -110,6 +118,7 @@ type Search {
   pieces: [Piece],
   stem: Str,
   pairs_brackets: Bool,
+  name_start: Size,  // the latest that `{name}` may start, and after a match, where it does
   dead_ends: Set<(Size, Size)> = Set(),
   name: Text = "",
   who: Text? = none,
@@ -140,17 +149,20 @@ fn counter_in(stamp: [Str]) -> Int {
   if digits.size <= 2 and digits.parse_digits(10) is some(counter) { Int(counter) } else { 0 }
 }
 
-// Each piece takes as much as it can, so that `{name}` keeps the marks of earlier conflicts.
 fn Search.matches_from(edit self, piece: Size, start: Size) -> Bool {
   if piece == @pieces.size { return start == @stem.size }
   if @dead_ends.has((piece, start)) { return false }
+  if @pieces[piece] is :placeholder(:name) and start > @name_start { return false }
 
-  for end in reverse start..=@stem.size {
+  // The ends are tried from the best one downward, and then upward.
+  best = @pieces[piece].best_end(@stem, start)
+  for turn in start..=@stem.size {
+    end = if turn <= best { best - (turn - start) } else { turn }
     text = @stem.slice(start, end) else continue  // `end` is inside a character.
     if @pieces[piece].accepts(text, @pairs_brackets) and @matches_from(piece + 1, end) {
       match @pieces[piece] {
         :literal(_) => {}
-        :placeholder(:name) => @name = text
+        :placeholder(:name) => (@name, @name_start) = (text, start)
         :placeholder(:who) => @who = text
         :placeholder(:date | :number | :any) => @stamp = "{text} {@stamp}"
       }
@@ -161,6 +173,13 @@ fn Search.matches_from(edit self, piece: Size, start: Size) -> Bool {
 
   @dead_ends.add((piece, start))
   false
+}
+
+// Each piece takes as much as it can, so that `{name}` keeps the marks of earlier conflicts. But a
+// digit may begin a time, so `{who}` goes no further past its first one than it has to.
+fn Piece.best_end(self, stem: [u8], start: Size) -> Size {
+  if self is not :placeholder(:who) { return stem.size }
+  start + (stem[start..].find_where(byte => byte.is_digit()) else return stem.size)
 }
 
 fn Piece.accepts(self, text: Str, pairs_brackets: Bool) -> Bool {
