@@ -2,19 +2,22 @@
 
 ## Open questions
 - **Which of two twins is kept, when only their times tell them apart?** Twins are two files, or two whole folders, that are alike in everything but the times in their names. Swapping their times gives the same two, so no choice of one can be blind to time (rule 4). Taken as a lot, drawn by digests of their names. It favors neither the older nor the newer, and the report is the same either way but for those times. The alternative is to keep both and ask their colleague, which would break rule 5.
+- **Is a short number after a date a counter, or an hour?** Taken as a counter, as in `2027-01-02 1`, and the lower one wins. If a tool wrote just the hour there, the earlier hour would win, against rule 4. None of the built-in patterns does. The alternative is a `{counter}` placeholder, with every other number taken for a time.
+- **Should duplicated folders be compared as wholes?** Taken as no: each file goes its own way. So if Bo's folder has all of Ann's and more, Ann is still asked about the new files that they share, and Bo about the rest. The alternative is to prefer the fuller folder, and ask only Bo.
+- **Are the built-in patterns the tools' real ones?** They're from memory, and a copy that no pattern fits isn't reported at all. Examples are a Seafile copy that names nobody, Dropbox's "Case Conflict", and any mark in another language. A listing of a real team folder would settle it.
 - **Should the program delete the copies that hold nothing new?** The spec calls it a survey, so it only reports. "Kept" is its advice.
 - **Is a line's ending part of the line?** Taken as no, since colleagues use different systems. LF, CR LF, a missing last newline and a byte-order mark make no difference to "covered". Every other byte does.
-- **What is text?** Taken as UTF-8 with no ASCII control characters but tab, LF, CR and form feed. Anything else, including UTF-16 and Latin-1, is binary, which errs toward asking a person.
+- **What is text?** Taken as UTF-8 with no ASCII control characters but tab, LF, CR and form feed. Anything else, including UTF-16 and Latin-1, is binary, which errs toward asking a person. The name plays no part, so a PDF that happens to be all ASCII is text.
 - **Does "found nowhere else" mean the whole shared folder?** Taken as the family. A copy whose work was pasted into an unrelated file still needs attention.
 - **Is an original dropped when a copy has all its lines?** No. It has the name that everyone uses, so it's always kept, and the copy's colleague is told that theirs extends it.
 
 ## Rules that always hold
 1. My text copy is called covered only if all its lines appear, in order, in one copy that's being kept.
 2. A binary file that differs from every kept copy always goes to a person. So does anything that couldn't be read.
-3. Every family keeps at least one member.
+3. Every family, of files or of folders, keeps at least one member.
 4. Clock times never decide which member is kept, whether they're on a file or in its name.
 5. Every copy that needs attention is on one colleague's list, and I'm not asked about a copy whose work is all in another kept one.
-6. A duplicated folder is called covered only if everything in it was seen, and none of it needs attention.
+6. A duplicated folder is called covered only if everything in it was seen, and none of it needs attention. I'm not told that I'm all clear while a folder of mine holds anyone's copy that does.
 7. The survey changes none of our files.
 
 ## Other rules
@@ -25,11 +28,12 @@
 - Of copies that hold the same work, the one with the fewest conflicts in its path is kept, then the first by colleague's name, then the first by its marks without their times, and then the first by its bytes. So of two marks that are otherwise alike, the lower counter wins. If the copies are in two folders whose marks differ only in time, the folder with more in it wins, and then a digest of their contents decides. Every machine that has the same files and patterns makes the same choice.
 - All that `{date}`, `{number}` and `{any}` match is taken for a time, except a counter. That's a last number of one or two digits that stands alone, follows just a date, or is in brackets, as in `2027-01-02 1` or `09.30 (1)`.
 - A family without an original still needs a person, even if its only copy is an empty file or folder. A lone copy isn't reported as unreadable, since there's nothing to compare it with.
+- A duplicated folder that holds something from another list takes an entry on its own colleague's list, and counts there as one more copy.
 - A folder of several files that all lack originals takes one entry on its colleague's list.
 - An empty file is text with no lines, so any kept text covers it. An empty folder holds no work, so a new one inside a duplicated folder isn't reported.
 - Only contents are compared, and not permissions, owners or extended attributes.
 - A symbolic link inside the folder is never followed, and is identical only to a link with the same target. A pipe, a socket or a device is never opened, and is identical to nothing.
-- A file counts as unreadable if it changes while its family is read, or if a program has it open for writing. Linux reveals the latter only on a local disk, to the file's owner or root.
+- A file counts as unreadable if it changes while its family is read, or if a program has it open for writing. Linux reveals the latter only on a local disk, to the file's owner or root. For the instant of that check, another program's non-blocking open of the file for writing is told to try again.
 - The folder is walked twice, and all that either walk finds is surveyed. So something that moves during the survey may be reported under both its names.
 - A folder counts as unreadable if a walk can't finish it. That happens when it moves just as it's opened, or when a folder changes while the walk is more than about 64 levels below it.
 - `--tool` leaves out that tool's store of old files at the top of the folder, which is .dropbox.cache or .stversions.

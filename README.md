@@ -47,20 +47,21 @@ For any contents that were read from a family:
 
 For any copies, folders and unreadable parts that were found:
 - Each copy is grouped with just the other copies of the original that its path leads back to.
-- Each copy that needs attention, and each duplicated folder that couldn't be listed, is on its colleague's list. The lists hold nothing else and no more items than that, and a colleague has one list. Telling which spellings and devices are one colleague's is only tested.
+- Each copy that needs attention, and each duplicated folder that couldn't be listed, is on its colleague's list. So is each duplicated folder that holds one of those from another list. The lists hold nothing else and no more items than that, and a colleague has one list. Telling which spellings and devices are one colleague's is only tested.
 - `--for` never hides a copy that names nobody, or names the reader as they spelled it. That it leaves out other colleagues' copies is only tested.
 - A duplicated folder is said to hold nothing new just when no part of it was found unreadable and each file in it is identical to or covered by another. Its counts are exact.
 - Each item on a list has an entry of its own, or is inside a folder that has one. Such a folder has no part that was found unreadable, and holds only files that lack an original and have no conflict of their own.
-- The survey ends as all clear just when nothing was found unreadable and none of the reader's copies needs attention.
+- The survey ends as all clear just when nothing was found unreadable and nothing needs attention among the reader's copies or inside their duplicated folders.
 
 The compiler also checks that the program can only read files, and the runtime confines it to those on its command line.
 
 ## What's only tested
 The proofs begin after the disk and the names have been read, and stop before the report is printed. These are only tested:
-- Walking and reading the disk, noticing what's unreadable or changes meanwhile, and telling text from binary.
-- Finding a name's original, colleague and times, and putting the original at the head of its family. The built-in patterns are tried on generated copies of copies and duplicated folders, but not against the tools themselves.
+- Walking and reading the disk, noticing what's unreadable, changes or moves meanwhile, and telling text from binary.
+- Finding a name's original, colleague and times, and putting the original at the head of its family. The built-in patterns are tried on generated copies of copies and duplicated folders, but not against the tools themselves. Patterns of your own are tried in eight shapes.
+- That one copy of a missing folder is kept even if none has a file. The report counts it as a kept file of its own.
 - Passing each step's results to the next, giving a folder of new files just one entry, the report's words and the exit code. On generated folders, both views are compared with a plain model, with `--for`, an alias, copies that name nobody and parts that can't be read.
 - That a file's own times make no difference, and that other times in the names change nothing in a report but those names (see NOTES.md on twins).
 
 ## Size
-On four cores, 300,000 small files take about 4 s and 235 MB, and two 5 GB binaries take 19 s and 13 MB. Texts that differ are held in memory, so three 200 MB versions of a log take 5 s and 1.2 GB. Each copy is compared with each kept one, so a single family of 3,000 diverging copies takes 30 s.
+On four cores, 300,000 small files take about 4 s and 235 MB, and two 5 GB binaries take 19 s and 13 MB. If any member of a family differs, all its texts are held in memory, identical ones included. So three 200 MB versions of a log take 5 s and 1.2 GB, and 31 identical 40 MB texts beside one that differs take 3.6 GB. If memory runs out, there's no report. Each copy is compared with each kept one, so a single family of 3,000 diverging copies takes 30 s.
