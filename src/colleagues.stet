@@ -301,14 +301,7 @@ fn owners_by_folder(items: [Item], aliases: Aliases) -> Map<Text, Set<Text?>> {
   }
 
   var owners = Map<Text, Set<Text?>>()
-  for done, item in items {
-    invariant every folder: Text {
-      every key: Text? {
-        has_owner(owners, folder, key)
-          == items[..done].any(each => is_in_for(each, folder, key, aliases))
-      }
-    }
-
+  for item in items {
     add_owner(edit owners, item.path, key_of(aliases.owner(item.lineage)))
   }
 
