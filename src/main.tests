@@ -415,3 +415,35 @@ test "the dates of a colleague's two duplicated folders don't decide whether one
       .contains("  {lesser}/\n    holds nothing new")
   })
 }
+
+test "a Seafile copy that names nobody is reported" with scenarios {
+  expected = """
+    (no colleague named): 1 copy, 1 needs attention
+      plan (SFConflict 2027-01-02-09-30-00).txt
+        has all of plan.txt, and 1 more line
+
+    """
+  with_files([("team/plan.txt", "venue\n")], () => {
+    write_file("team/plan (SFConflict 2027-01-02-09-30-00).txt", "venue\nband\n")
+    expect run_command("team --tool seafile") == CommandResult { exit_code: 1, stdout: expected }
+  })
+}
+
+test "a nameless Seafile mark counts before or after a named one" with scenarios {
+  ann = "(SFConflict ann@team.example 2027-01-01-08-00-00)"
+  nobody = "(SFConflict 2027-01-02-09-30-00)"
+  bo = "(SFConflict bo@team.example 2027-01-03-10-00-00)"
+  expected = """
+    bo@team.example: 1 copy, 0 need attention
+
+    (no colleague named): 1 copy, 1 needs attention
+      plan {ann} {nobody}.txt
+        has all of plan.txt, and 1 more line
+
+    """
+  with_files([("team/plan.txt", "venue\n")], () => {
+    write_file("team/plan {ann} {nobody}.txt", "venue\nband\n")
+    write_file("team/plan {nobody} {bo}.txt", "venue\n")
+    expect run_command("team --tool seafile") == CommandResult { exit_code: 1, stdout: expected }
+  })
+}
