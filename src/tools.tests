@@ -59,6 +59,7 @@ table Style          | tool: Tool | is_signed: Bool {
   nextcloud          | :nextcloud | true
   nextcloud_unsigned | :nextcloud | false
   seafile            | :seafile   | true
+  seafile_unsigned   | :seafile   | false
   syncthing          | :syncthing | true
   syncthing_unsigned | :syncthing | false
 }
@@ -106,6 +107,7 @@ fn Conflict.mark(self) -> Text {
     :nextcloud => " (conflicted copy {who} {date} {clock_digits})"
     :nextcloud_unsigned => " (conflicted copy {date} {clock_digits})"
     :seafile => " (SFConflict {who} {date}-{clock.replace(":", "-")})"
+    :seafile_unsigned => " (SFConflict {date}-{clock.replace(":", "-")})"
     :syncthing => ".sync-conflict-{day_digits}-{clock_digits}-{who}"
     :syncthing_unsigned => ".sync-conflict-{day_digits}-{clock_digits}"
   }
@@ -155,6 +157,23 @@ test "a copy of a copy is traced, for every two kinds of mark" {
       Conflict { style: first, author: :mail },
       Conflict { style: second, author: :mac },
     ])
+  }
+}
+
+// This asks for both kinds of mark from every tool, so neither can be left out of `Style`.
+test "each chain of a tool's named and nameless marks is traced, on a file or a folder" {
+  tool = each(Tool.all)
+  var chain = List<Conflict>()
+  for author in [Author.mail, :li, :mac, :yoko].first_items(each(1..=4)) {
+    is_signed = each(true, false)
+    style = try Style.all.first_where(style => style.tool == tool and style.is_signed == is_signed)
+    chain.push(Conflict { style, author })
+  }
+
+  who = (try chain.last()).who()
+  for base in Base.all {
+    expect traced([tool], file_name(base, chain)) == ("{base.text}", Int(chain.size), who)
+    expect traced([tool], "{folder_name(base, chain)}/a") == ("{base.text}/a", Int(chain.size), who)
   }
 }
 
