@@ -4,7 +4,7 @@
 - **Which of two twins is kept, when only their times tell them apart?** Twins are two files, or two whole folders, that are alike in everything but the times in their names. Swapping their times gives the same two, so no choice of one can be blind to time (rule 4). Taken as a lot, drawn by digests of their names. It favors neither the older nor the newer, and the report is the same either way but for those times. The alternative is to keep both and ask their colleague, which would break rule 5.
 - **Is a short number after a date a counter, or an hour?** Taken as a counter, as in `2027-01-02 1`, and the lower one wins. If a tool wrote just the hour there, the earlier hour would win, against rule 4. None of the built-in patterns does. The alternative is a `{counter}` placeholder, with every other number taken for a time.
 - **Should duplicated folders be compared as wholes?** Taken as no: each file goes its own way. So if Bo's folder has all of Ann's and more, Ann is still asked about the new files that they share, and Bo about the rest. The alternative is to prefer the fuller folder, and ask only Bo.
-- **Are the built-in patterns the tools' real ones?** They're from memory, and a copy that no pattern fits isn't reported at all. Examples are a Seafile copy that names nobody, Dropbox's "Case Conflict", and any mark in another language. A listing of a real team folder would settle it.
+- **Are the built-in patterns the tools' real ones?** They're from memory, and a copy that no pattern fits isn't reported at all. Examples are Dropbox's "Case Conflict" and any mark in another language. A listing of a real team folder would settle it.
 - **Should the program delete the copies that hold nothing new?** The spec calls it a survey, so it only reports. "Kept" is its advice.
 - **Is a line's ending part of the line?** Taken as no, since colleagues use different systems. LF, CR LF, a missing last newline and a byte-order mark make no difference to "covered". Every other byte does.
 - **What is text?** Taken as UTF-8 with no ASCII control characters but tab, LF, CR and form feed. Anything else, including UTF-16 and Latin-1, is binary, which errs toward asking a person. The name plays no part, so a PDF that happens to be all ASCII is text.

@@ -10,7 +10,10 @@ pub fn Tool.naming(self) -> List<Pattern> {
       `{name} (conflicted copy {who} {date} {number}){ext}`,
       `{name} (conflicted copy {date} {number}){ext}`,
     ]
-    :seafile => [`{name} (SFConflict {who} {date}-{number}-{number}-{number}){ext}`]
+    :seafile => [
+      `{name} (SFConflict {who} {date}-{number}-{number}-{number}){ext}`,
+      `{name} (SFConflict {date}-{number}-{number}-{number}){ext}`,
+    ]
     :syncthing => [
       `{name}.sync-conflict-{number}-{number}-{who}{ext}`,
       `{name}.sync-conflict-{number}-{number}{ext}`,
