@@ -447,3 +447,20 @@ test "a nameless Seafile mark counts before or after a named one" with scenarios
     expect run_command("team --tool seafile") == CommandResult { exit_code: 1, stdout: expected }
   })
 }
+
+test "bytes decide between two copies whose marks differ in the hour" with scenarios {
+  (with_lf, with_crlf) = each(("17", "09"), ("09", "17"))
+  expected = """
+    Ann: 2 copies, 1 needs attention
+      p (Ann 2027-01-02 {with_lf}).txt
+        diverges from p.txt: 1 new line, starting at line 1
+        also holds the work of 1 other copy
+
+    """
+  with_files([("team/p.txt", "x\n")], () => {
+    write_file("team/p (Ann 2027-01-02 {with_lf}).txt", "y\n")
+    write_file("team/p (Ann 2027-01-02 {with_crlf}).txt", "y\r\n")
+    expect run_command(`team --pattern '{name} ({who} {date} {number}){ext}'`)
+      == CommandResult { exit_code: 1, stdout: expected }
+  })
+}
