@@ -89,6 +89,37 @@ test "a timeless mark is the same at any time, however that's written" {
     == (try match_latest(naming, "a (Ann, {late})"))
 }
 
+// Each # stands for a number. Some of these look like counters, and some like clock times.
+table Layout | text: Str {
+  absent     | ""
+  bare       | " #"
+  bracketed  | " (#)"
+  dated      | " 2027-01-02 #"
+  spaced     | " 2026-12-31 # #"
+  worded     | " Jan #, 9.30 AM (#)"
+}
+
+test "nothing that a date, a number or any other stamp holds changes a match" (
+  layout: Layout,
+  number: u32,
+) {
+  pattern = each(
+    `{name} ({who} {number}){ext}`,
+    `{name} ({who} {date} {number}){ext}`,
+    `{name} ({number} {date}){ext}`,
+    `{name} ({who}'s copy{any}){ext}`,
+    `{name} (copy {date}{any}){ext}`,
+  )
+  unstamped = pattern.replace(`{name}`, "a").replace(`{who}`, "Ann").replace(`{ext}`, ".c")
+  fixed = unstamped.replace(`{date}`, "2027-01-02").replace(`{number}`, "0").replace(`{any}`, "")
+  drawn = unstamped
+    .replace(`{date}`, "{Moment.from_seconds(number)}"[..10])
+    .replace(`{number}`, "{number}")
+    .replace(`{any}`, layout.text.replace("#", "{number}"))
+  naming = [parse(pattern)]
+  expect (try match_latest(naming, drawn)) == (try match_latest(naming, fixed))
+}
+
 test "a time isn't taken for part of the colleague's name" {
   expect undo(`{name} ({who} {any}){ext}`, "a (Ann 2027-01-02 09.30).txt")
     == Undone { source: "a.txt", who: "Ann" }

@@ -154,13 +154,13 @@ test "a duplicated folder's family keeps a member, and no empty one to spare" (
 type Time = Int where 0 <= it <= 2
 data Timed { outer: Time, inner: Time?, own: Time?, is_second_family: Bool, line: Line? }
 
-// The entries of both reports without their times, which are counted from `start`. A file that has
-// no line is left out, but its folders aren't.
-fn timeless_entries(top: Str, files: [Timed], start: Int) -> List<Text> {
+// The entries of both reports without their times, each of which is written as one of `numbers`. A
+// file that has no line is left out, but its folders aren't.
+fn timeless_entries(top: Str, files: [Timed], numbers: [Int; 3]) -> List<Text> {
   io.make_folders("./{top}")
   for file in files {
-    marks = [file.outer, file.inner, file.own].map(time => if time is some(later) {
-      " (Ann {start + later})"
+    marks = [file.outer, file.inner, file.own].map(time => if time is some(at) {
+      " (Ann {numbers[at]})"
     } else {
       ""
     })
@@ -174,7 +174,7 @@ fn timeless_entries(top: Str, files: [Timed], start: Int) -> List<Text> {
   found = run("./{top}", [patterns.parse(`{name} ({who} {number})`)], [])
   everyone = Audience { aliases: Aliases.new(), reader: none }
   var text = View.all.map(view => report.text(found, view, everyone)).join("")
-  for later in 0..=2 { text = text.replace("(Ann {start + later})", "(Ann)") }
+  for number in numbers { text = text.replace("(Ann {number})", "(Ann)") }
   text.replace("\n    ", ": ").lines().map(entry => "{entry}").sorted()
 }
 
@@ -182,5 +182,7 @@ test "other times in the names change nothing in a report but those names" (
   files: List<Timed>,
   days: u16,
 ) {
-  expect timeless_entries("later", files, 1000 + days) == timeless_entries("team", files, 1000)
+  expected = timeless_entries("team", files, [1000, 1001, 1002])
+  expect timeless_entries("later", files, [1000 + days, 1001 + days, 1002 + days]) == expected
+  expect timeless_entries("hours", files, [17, 9, 0]) == expected
 }

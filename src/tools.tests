@@ -205,6 +205,7 @@ test "a copy in a duplicated folder is traced, and no time changes its precedenc
   file: Base,
   inner: Conflicts,
   seconds: u32,
+  counter: Counter,
 ) {
   conflicts = outer + inner
   if conflicts.is_empty() { return }
@@ -219,7 +220,7 @@ test "a copy in a duplicated folder is traced, and no time changes its precedenc
       latest_colleague(file_name(file, inner), inner)
     }
 
-  retimed = conflicts.map(conflict => Conflict { ..conflict, seconds })
+  retimed = conflicts.map(conflict => Conflict { ..conflict, seconds, counter })
   later = try lineage_after(folder, retimed[..outer.size], file, retimed[outer.size..])
   expect later.precedence() == lineage.precedence()
 }
