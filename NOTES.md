@@ -2,7 +2,6 @@
 
 ## Open questions
 - **Which of two twins is kept, when only their times tell them apart?** Twins are two files, or two whole folders, that are alike in everything but the times in their names. Swapping their times gives the same two, so no choice of one can be blind to time (rule 4). Taken as a lot, drawn by digests of their names. It favors neither the older nor the newer, and the report is the same either way but for those times. The alternative is to keep both and ask their colleague, which would break rule 5.
-- **Is a short number after a date a counter, or an hour?** Taken as a counter, as in `2027-01-02 1`, and the lower one wins. If a tool wrote just the hour there, the earlier hour would win, against rule 4. None of the built-in patterns does. The alternative is a `{counter}` placeholder, with every other number taken for a time.
 - **Should duplicated folders be compared as wholes?** Taken as no: each file goes its own way. So if Bo's folder has all of Ann's and more, Ann is still asked about the new files that they share, and Bo about the rest. The alternative is to prefer the fuller folder, and ask only Bo.
 - **Are the built-in patterns the tools' real ones?** They're from memory, and a copy that no pattern fits isn't reported at all. Examples are Dropbox's "Case Conflict" and any mark in another language. A listing of a real team folder would settle it.
 - **Should the program delete the copies that hold nothing new?** The spec calls it a survey, so it only reports. "Kept" is its advice.
@@ -15,7 +14,7 @@
 1. My text copy is called covered only if all its lines appear, in order, in one copy that's being kept.
 2. A binary file that differs from every kept copy always goes to a person. So does anything that couldn't be read.
 3. Every family, of files or of folders, keeps at least one member.
-4. Clock times never decide which member is kept, whether they're on a file or in its name.
+4. Clock times never decide which member is kept, whether they're on a file or in its name. Nor does any digit that `{date}`, `{number}` or `{any}` matches, apart from the lot between true twins.
 5. Every copy that needs attention is on one colleague's list, and I'm not asked about a copy whose work is all in another kept one.
 6. A duplicated folder is called covered only if everything in it was seen, and none of it needs attention. I'm not told that I'm all clear while a folder of mine holds anyone's copy that does.
 7. The survey changes none of our files.
@@ -25,8 +24,8 @@
 - If a name fits a pattern in several ways, the extension is as short as it can be, and then `{name}` is as long. `{who}` then stops before its first digit, or else as soon after it as it can. So `{who} {any}` splits `Ann Li 2 Jan` rightly, but not `Ann Jan 2` or `Ann Mac2 2 Jan`, which need fixed text that sets the time apart.
 - Colleagues' names are compared without regard to case or how accents are encoded. File names and patterns are compared exactly.
 - An alias of an alias is followed to its end, whatever order they're given in.
-- Of copies that hold the same work, the one with the fewest conflicts in its path is kept, then the first by colleague's name, then the first by its marks without their times, and then the first by its bytes. So of two marks that are otherwise alike, the lower counter wins. If the copies are in two folders whose marks differ only in time, the folder with more in it wins, and then a digest of their contents decides. Every machine that has the same files and patterns makes the same choice.
-- All that `{date}`, `{number}` and `{any}` match is taken for a time, except a counter. That's a last number of one or two digits that stands alone, follows just a date, or is in brackets, as in `2027-01-02 1` or `09.30 (1)`.
+- Of copies that hold the same work, the one with the fewest conflicts in its path is kept, then the first by colleague's name, then the first by its marks without their times, and then the first by its bytes. If the copies are in two folders whose marks differ only in time, the folder with more in it wins, and then a digest of their contents decides. Every machine that has the same files and patterns makes the same choice.
+- All that `{date}`, `{number}` and `{any}` match is taken for a time, even a counter such as the last number in `2027-01-02 1`.
 - A family without an original still needs a person, even if its only copy is an empty file or folder. A lone copy isn't reported as unreadable, since there's nothing to compare it with.
 - A duplicated folder that holds something from another list takes an entry on its own colleague's list, and counts there as one more copy.
 - A folder of several files that all lack originals takes one entry on its colleague's list.

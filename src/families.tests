@@ -34,7 +34,7 @@ test "a copy belongs to whoever had the latest conflict in its innermost marked 
     conflicts: 3,
     latest_copy: "d (Ann 9)/e (Bo 8) (Cy 1)",
     who: "Cy",
-    timeless_marks: "0 Ann 09 1 ( )/1 Cy 01 1 ( )/1 Bo 08 1 ( )/",
+    timeless_marks: "0 Ann 00 1 ( )/1 Cy 00 1 ( )/1 Bo 00 1 ( )/",
   }
 }
 
@@ -48,12 +48,13 @@ fn is_in_order(tool: Tool, paths: List<Text>) -> Bool {
   group(tool.naming(), paths.reversed())[0].members.map(member => member.path) == paths
 }
 
-test "a colleague's numbered copies are in the same order on any dates" {
+test "a colleague's numbered copies have the same precedence on any dates" {
   (first, second) = each(("", " 1"), (" 1", " 2"), (" 9", " 10"), ("", " (1)"), (" (1)", " (2)"))
-  expect is_in_order(:dropbox, [
+  copies = copies_among(Tool.dropbox.naming(), [
     "p (Ann's conflicted copy 2027-01-0{each(1..=4)}{first}).txt",
     "p (Ann's conflicted copy 2027-01-0{each(1..=4)}{second}).txt",
   ])
+  expect copies[0].lineage.precedence() == copies[1].lineage.precedence()
 }
 
 test "where a mark is, or whose an earlier one was, orders copies on any dates" {

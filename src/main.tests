@@ -396,10 +396,10 @@ test "other dates in the names keep the same files" (planted: Folders, day: Day)
 test "the same one of two copies with the same work is kept on every date" with scenarios {
   day = each(1..=8)
   first = "p (Ann's conflicted copy 2027-01-0{day}).txt"
-  (second, bytes) = each(("{day} 1", "b\n"), ("{day + 1}", "b\r\n"))
+  second = each("{day} 1", "{day + 1}")
   with_files([("team/p.txt", "a\n")], () => {
     write_file("team/{first}", "b\n")
-    write_file("team/p (Ann's conflicted copy 2027-01-0{second}).txt", bytes)
+    write_file("team/p (Ann's conflicted copy 2027-01-0{second}).txt", "b\r\n")
     expect run_command("team --tool dropbox").stdout
       .starts_with("Ann: 2 copies, 1 needs attention\n  {first}\n")
   })

@@ -52,13 +52,13 @@ pub data Request { reader: Reader, has_alias: Bool }
 
 fn Mark.text(self, day: Day?) -> Text {
   owner = if @who is some(who) { "{who}'s " } else { "" }
-  date = if day is some(first) {
-    "2027-01-{((first + @days_later) % 31 + 1).zero_pad(2)}"
+  time = if day is some(first) {
+    "2027-01-{((first + @days_later) % 31 + 1).zero_pad(2)}{@counter}"
   } else {
     ""
   }
 
-  " ({owner}conflicted copy {date}{@counter})"
+  " ({owner}conflicted copy {time})"
 }
 
 fn Marks.list(self) -> List<Mark> {
@@ -69,7 +69,7 @@ fn Marks.list(self) -> List<Mark> {
   }
 }
 
-// With no day, the dates are left out.
+// With no day, the times are left out. A counter is part of its time.
 pub fn Place.path(self, day: Day?) -> Text {
   @names.map(((name, marks)) => name + marks.map(mark => mark.text(day)).join("")).join("/")
 }

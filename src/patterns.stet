@@ -97,7 +97,7 @@ fn Pattern.match_stem(self, name: Str, stem_size: Size, pairs_brackets: Bool) ->
   Match {
     source: search.name + extension,
     who: search.who,
-    timeless_mark: search.timeless_mark(),
+    timeless_mark: @timeless_mark(search.who else ""),
     is_dotted: @has_extension and @pieces[1] is :literal(text) and text.starts_with("."),
   }
 }
@@ -107,6 +107,18 @@ fn Pattern.match_after(self, name: Str, dot: Size, pairs_brackets: Bool) -> Matc
   if not @has_fixed_text_in(name[dot..]) { return none }
   found = try @match_stem(name, name.size, pairs_brackets)
   if found.source.starts_with(name[..dot]) { found } else { none }
+}
+
+// All that `{date}`, `{number}` and `{any}` match is taken for a time, so this isn't given any of
+// it. Keep the text's form, "00" included. It goes into the digests that order twin folders, so two
+// colleagues whose builds wrote it differently could each give up the folder that the other keeps.
+fn Pattern.timeless_mark(self, who: Str) -> Text {
+  var mark = "{who} 00 {@pieces.count(piece => piece is :placeholder(:date | :number | :any))}"
+  for piece in @pieces {
+    if piece is :literal(text) { mark.add(text) }
+  }
+
+  mark
 }
 
 fn Pattern.has_fixed_text_in(self, text: Str) -> Bool {
@@ -122,31 +134,6 @@ type Search {
   dead_ends: Set<(Size, Size)> = Set(),
   name: Text = "",
   who: Text? = none,
-  stamp: Text = "",  // what `{date}`, `{number}` and `{any}` matched, with spaces between
-}
-
-// Any part of the stamp but its counter may be a clock time, so the rest only has its words
-// counted.
-fn Search.timeless_mark(self) -> Text {
-  words = @stamp.words().list()
-  var mark = "{@who else ""} {counter_in(words).zero_pad(2)} {words.size}"
-  for piece in @pieces {
-    if piece is :literal(text) { mark.add(text) }
-  }
-
-  mark
-}
-
-// A tool numbers a copy whose name is taken, as in "2027-01-02 1" or "2027-01-02 09.30 (1)". In
-// "Jan 2" or "2027-01-02 0930", the last number is part of the time. Returns 0 if there's no
-// counter.
-fn counter_in(stamp: [Str]) -> Int {
-  last = stamp.last() else return 0
-  is_bracketed = last.starts_with("(") and last.ends_with(")")
-  if not is_bracketed and not stamp[..stamp.size - 1].all(word => is_date(word)) { return 0 }
-
-  digits = last.trim_prefix("(").trim_suffix(")")
-  if digits.size <= 2 and digits.parse_digits(10) is some(counter) { Int(counter) } else { 0 }
 }
 
 fn Search.matches_from(edit self, piece: Size, start: Size) -> Bool {
@@ -161,10 +148,9 @@ fn Search.matches_from(edit self, piece: Size, start: Size) -> Bool {
     text = @stem.slice(start, end) else continue  // `end` is inside a character.
     if @pieces[piece].accepts(text, @pairs_brackets) and @matches_from(piece + 1, end) {
       match @pieces[piece] {
-        :literal(_) => {}
+        :literal(_) | :placeholder(:date | :number | :any) => {}
         :placeholder(:name) => (@name, @name_start) = (text, start)
         :placeholder(:who) => @who = text
-        :placeholder(:date | :number | :any) => @stamp = "{text} {@stamp}"
       }
 
       return true

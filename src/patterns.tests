@@ -64,19 +64,6 @@ test "the order of the patterns doesn't change a mark" {
   expect match_latest([loose, exact], name) == match_latest([exact, loose], name)
 }
 
-test counter_in {
-  []                            => 0
-  ["2"]                         => 2
-  ["2027-01-02"]                => 0
-  ["2027-01-02", "12"]          => 12
-  ["2027-01-02", "(3)"]         => 3
-  ["2027-01-02", "930"]         => 0
-  ["2027-01-02", "09", "30"]    => 0
-  ["2027-01-02", "9.30", "(1)"] => 1
-  ["Jan", "2"]                  => 0
-  ["Jan", "(2027)"]             => 0
-}
-
 test "a timeless mark is the same at any time, however that's written" {
   naming = [parse(`{name} ({who}, {any})`)]
   (early, late) = each(
