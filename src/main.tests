@@ -464,3 +464,44 @@ test "bytes decide between two copies whose marks differ in the hour" with scena
       == CommandResult { exit_code: 1, stdout: expected }
   })
 }
+
+const syncthing_copy = "plan.sync-conflict-20270102-093000-AAAAAAA.txt"
+
+test "a download in progress isn't a Syncthing copy" with scenarios {
+  with_files([("team/plan.txt", "venue\n")], () => {
+    write_file("team/{syncthing_copy}", "venue\n")
+    write_file("team/.syncthing.{syncthing_copy}.tmp", "ven")
+    write_file("team/docs/~syncthing~{syncthing_copy}.tmp", "ba")
+    expect run_command("team --tool syncthing")
+      == CommandResult { stdout: "AAAAAAA: 1 copy, 0 need attention\n" }
+  })
+}
+
+test "a download in a duplicated folder is surveyed like any other file" with scenarios {
+  folder = "docs.sync-conflict-20270102-093000-BBBBBBB"
+  expected = """
+    BBBBBBB: 2 copies, 1 needs attention
+      {folder}/.syncthing.{syncthing_copy}.tmp
+        no original was found at docs/.syncthing.{syncthing_copy}.tmp
+
+    """
+  with_files([("team/docs/plan.txt", "venue\n")], () => {
+    write_file("team/{folder}/plan.txt", "venue\n")
+    write_file("team/{folder}/.syncthing.{syncthing_copy}.tmp", "ba")
+    expect run_command("team --tool syncthing") == CommandResult { exit_code: 1, stdout: expected }
+  })
+}
+
+test "a second extension doesn't hide a Syncthing copy from its colleague" with scenarios {
+  expected = """
+    Ann: 1 copy, 1 needs attention
+      {syncthing_copy}.bak
+        has all of plan.txt.bak, and 1 more line
+
+    """
+  with_files([("team/plan.txt.bak", "venue\n")], () => {
+    write_file("team/{syncthing_copy}.bak", "venue\nband\n")
+    expect run_command("team --tool syncthing --alias AAAAAAA=Ann --for Ann")
+      == CommandResult { exit_code: 1, stdout: expected }
+  })
+}
