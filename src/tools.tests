@@ -224,3 +224,40 @@ test "a copy in a duplicated folder is traced, and no time changes its precedenc
   later = try lineage_after(folder, retimed[..outer.size], file, retimed[outer.size..])
   expect later.precedence() == lineage.precedence()
 }
+
+test "a copy that's given more extensions keeps its colleague" (
+  base: Base,
+  earlier: Conflicts,
+  latest: Conflict,
+) {
+  conflicts = earlier.filter(each => each.style.tool == latest.style.tool) + [latest]
+  (stem, extension) = base.text.cut_last('.')
+  ending = ".{extension else "txt"}{each(".bak", ".tmp", ".1.gz")}"
+  name = stem + conflicts.map(conflict => conflict.mark()).join("") + ending
+  expected = (stem + ending, Int(conflicts.size), latest.who())
+  expect traced([latest.style.tool], name) == expected
+  expect traced(Tool.all, name) == expected
+}
+
+test "Syncthing's download of any file has just the marks of its folders" (
+  folder: Base,
+  outer: Conflicts,
+  file: Base,
+  inner: Conflicts,
+) {
+  above = "{folder_name(folder, outer)}/e"
+  download = "{each(".syncthing.", "~syncthing~")}{file_name(file, inner)}.tmp"
+  expect traced(Tool.all, download) is none
+  expect traced(Tool.all, "{above}/{download}") == traced(Tool.all, "{above}/plain")
+    .map(((_, conflicts, who)) => ("{folder.text}/e/{download}", conflicts, who))
+}
+
+test "a name that only resembles a download keeps its mark" {
+  start = each(".syncthing.", "~syncthing~")
+  mark = Conflict { style: :syncthing, author: :ann }.mark()
+  expect traced([:syncthing], "{start}a{mark}.c") == ("{start}a.c", 1, "AAAAAAA")
+  expect traced([:syncthing], "x{start}a{mark}.tmp") == ("x{start}a.tmp", 1, "AAAAAAA")
+  expect traced([:syncthing], "{start}d/a{mark}.tmp") == ("{start}d/a.tmp", 1, "AAAAAAA")
+  expect traced([:syncthing], "{start}d{mark}.tmp/a") == ("{start}d.tmp/a", 1, "AAAAAAA")
+  expect traced([:dropbox], "{start}a (conflicted copy).tmp") == ("{start}a.tmp", 1, none)
+}
