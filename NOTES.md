@@ -18,6 +18,7 @@
 5. Every copy that needs attention is on one colleague's list, and I'm not asked about a copy whose work is all in another kept one.
 6. A duplicated folder is called covered only if everything in it was seen, and none of it needs attention. I'm not told that I'm all clear while a folder of mine holds anyone's copy that does.
 7. The survey changes none of our files.
+8. With `--tool`, any chain of that tool's marks, named or nameless, leads back to its original and to the colleague of its latest mark.
 
 ## Other rules
 - A copy belongs to the colleague of the latest conflict in its own name, or, if its name has none, in that of the nearest duplicated folder around it. "Latest" goes by position in the name, and never by date. It's the last mark, or the first if marks go before the name, except that a tool such as Syncthing takes its own mark for an extension if the name has no other, and puts the next before it.
@@ -36,5 +37,7 @@
 - The folder is walked twice, and all that either walk finds is surveyed. So something that moves during the survey may be reported under both its names.
 - A folder counts as unreadable if a walk can't finish it. That happens when it moves just as it's opened, or when a folder changes while the walk is more than about 64 levels below it.
 - `--tool` leaves out that tool's store of old files at the top of the folder, which is .dropbox.cache or .stversions.
+- With `--tool syncthing`, a file whose name begins with `.syncthing.` or `~syncthing~` and ends with `.tmp` is a download in progress. It has no mark of its own under any pattern, at any depth, but inside a duplicated folder it's surveyed like any other file. A folder with such a name keeps its marks.
+- The device in the built-in Syncthing pattern never has a dot. Under any other pattern a colleague may, as in j.smith.
 - A name that's nothing but a conflict's mark isn't a copy.
 - In a report, a name's control characters and invalid bytes are written as `\xNN`, and a backslash as `\\`.

@@ -1,7 +1,7 @@
 // Groups conflict copies with their originals, from their paths alone.
 import sha256
 import unicode
-import ./patterns { Pattern, match_latest }
+import ./tools { Kind, Naming }
 
 // What the names along a path say about where it came from.
 pub data Lineage {
@@ -34,10 +34,10 @@ pub fn Lineage.precedence(self) -> Precedence {
   Precedence { conflicts: @conflicts, colleague, timeless_marks: @timeless_marks }
 }
 
-fn lineage_of(naming: [Pattern], path: Str) -> Lineage {
+fn folder_lineage(naming: Naming, path: Str) -> Lineage {
   var lineage = Lineage {}, start = 0
   for name in path.split('/') {
-    lineage = lineage.of_child(naming, path[..start + name.size])
+    lineage = lineage.of_child(naming, path[..start + name.size], :folder)
     start += name.size + 1
   }
 
@@ -45,9 +45,9 @@ fn lineage_of(naming: [Pattern], path: Str) -> Lineage {
 }
 
 // `self` is the lineage of the folder that `path` is in.
-fn Lineage.of_child(self, naming: [Pattern], path: Str) -> Lineage {
+fn Lineage.of_child(self, naming: Naming, path: Str, kind: Kind) -> Lineage {
   var child = self, name: Text = folder_and_name(path).1
-  while match_latest(naming, name) is some(undone) and not undone.source.is_empty() {
+  while naming.match_latest(name, kind) is some(undone) and not undone.source.is_empty() {
     if child.conflicts == @conflicts { (child.latest_copy, child.who) = (path, undone.who) }
     child.conflicts += 1
     child.timeless_marks.add("{path.count("/")} {undone.timeless_mark}/")
@@ -65,12 +65,12 @@ pub fn folder_and_name(path: Str) -> (Str, Str) {
 }
 
 // Returns those of `paths` that are conflict copies, or are inside one.
-pub fn copies_among(naming: [Pattern], paths: [Text]) -> List<Relative> {
+pub fn copies_among(naming: Naming, paths: [Text], kind: Kind) -> List<Relative> {
   var copies = List<Relative>(), folders = Map<Text, Lineage>()
   for path in paths {
     (folder, _) = folder_and_name(path)
-    above = folders.get_or_insert_by(folder, () => lineage_of(naming, folder))
-    lineage = above.of_child(naming, path)
+    above = folders.get_or_insert_by(folder, () => folder_lineage(naming, folder))
+    lineage = above.of_child(naming, path, kind)
     if lineage.is_copy() { copies.push(Relative { path, lineage }) }
   }
 
@@ -80,11 +80,11 @@ pub fn copies_among(naming: [Pattern], paths: [Text]) -> List<Relative> {
 // Returns a family for each original that has a copy among `files`, in order of their paths. A file
 // in a duplicated folder is a copy of the file at the same place in the original folder.
 pub fn group(
-  naming: [Pattern],
+  naming: Naming,
   files: [Text],
   fingerprints: Map<Text, Fingerprint> = Map(),
 ) -> List<Family> {
-  members_by_original = gather(copies_among(naming, files), files)
+  members_by_original = gather(copies_among(naming, files, :file), files)
   var found = members_by_original.map((original, members) => Family { original, members })
   for edit family in found {
     family.members.sort_with((a, b) => a.comes_before(b, fingerprints))

@@ -1,9 +1,10 @@
 import random
+import ./patterns
 import ./tools { Tool }
 
-const short_naming: List<Pattern> = [
+const short_naming = Naming.new(own_patterns: [
   patterns.parse(`{name} ({who} {number}){ext}`) catch _ { panic("bad pattern") },
-]
+])
 
 fn grouped(files: List<Text>) -> List<(Text, List<Text>)> {
   group(short_naming, files)
@@ -29,7 +30,7 @@ test "a name that's nothing but a conflict's mark isn't a copy" {
 }
 
 test "a copy belongs to whoever had the latest conflict in its innermost marked name" {
-  expect lineage_of(short_naming, "d (Ann 9)/e (Bo 8) (Cy 1)/a") == Lineage {
+  expect folder_lineage(short_naming, "d (Ann 9)/e (Bo 8) (Cy 1)/a") == Lineage {
     original: "d/e/a",
     conflicts: 3,
     latest_copy: "d (Ann 9)/e (Bo 8) (Cy 1)",
@@ -39,21 +40,25 @@ test "a copy belongs to whoever had the latest conflict in its innermost marked 
 }
 
 test "the times in two colleagues' names don't order their copies" (ann: u32, bo: u32) {
-  naming = [patterns.parse(`{name} {number} {who}`)]
+  naming = Naming.new(own_patterns: [patterns.parse(`{name} {number} {who}`)])
   families = group(naming, ["a {bo} Bo", "a {ann} Ann"])
   expect families[0].members[0].path == "a {ann} Ann"
 }
 
 fn is_in_order(tool: Tool, paths: List<Text>) -> Bool {
-  group(tool.naming(), paths.reversed())[0].members.map(member => member.path) == paths
+  group(Naming.new([tool]), paths.reversed())[0].members.map(member => member.path) == paths
 }
 
 test "a colleague's numbered copies have the same precedence on any dates" {
   (first, second) = each(("", " 1"), (" 1", " 2"), (" 9", " 10"), ("", " (1)"), (" (1)", " (2)"))
-  copies = copies_among(Tool.dropbox.naming(), [
-    "p (Ann's conflicted copy 2027-01-0{each(1..=4)}{first}).txt",
-    "p (Ann's conflicted copy 2027-01-0{each(1..=4)}{second}).txt",
-  ])
+  copies = copies_among(
+    Naming.new([:dropbox]),
+    [
+      "p (Ann's conflicted copy 2027-01-0{each(1..=4)}{first}).txt",
+      "p (Ann's conflicted copy 2027-01-0{each(1..=4)}{second}).txt",
+    ],
+    :file,
+  )
   expect copies[0].lineage.precedence() == copies[1].lineage.precedence()
 }
 

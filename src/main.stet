@@ -7,7 +7,7 @@ import ./folders { keeps_nothing, members_of }
 import ./patterns { Pattern }
 import ./report { shown }
 import ./survey { Survey }
-import ./tools { Tool }
+import ./tools { Naming, Tool }
 
 // **Read only.** The survey changes no file.
 claim never uses files except [files.read]
@@ -47,7 +47,7 @@ fn main() -> u8 {
 }
 
 fn run(options: Options) -> Outcome {
-  naming = options.patterns.map(parse_pattern) + options.tools.flat_map(tool => tool.naming())
+  naming = Naming.new(options.tools, options.patterns.map(parse_pattern))
   skipped = options.tools.flat_map(tool => tool.private_folders())
   audience = Audience { aliases: parse_aliases(options.aliases), reader: options.reader }
   found = survey.run(options.folder.path(), naming, skipped) catch e {

@@ -2,7 +2,12 @@
 // `{name} ({who}'s conflicted copy {date}){ext}`.
 
 pub type Pattern { pieces: List<Piece>, has_extension: Bool }
-type Piece = literal(Text) | placeholder(Placeholder)
+
+type Piece =
+  | literal(Text)
+  | placeholder(Placeholder)
+  | dotless_who  // Only a built-in pattern has this.
+
 type Placeholder = name | who | date | number | any
 
 pub table Problem     | message: Str {
@@ -42,6 +47,15 @@ pub fn parse(text: Str) -> Pattern {
   if pieces.count(piece => piece is :placeholder(:who)) > 1 { fail Problem.repeated_who }
   if not pieces.any(piece => piece is :literal(_)) { fail Problem.no_fixed_text }
   Pattern { pieces, has_extension: text.ends_with(`{ext}`) }
+}
+
+// The same pattern, but its `{who}` can't have a dot, and so takes no part of an extension.
+pub fn Pattern.with_dotless_who(take self) -> Pattern {
+  for edit piece in @pieces {
+    if piece is :placeholder(:who) { piece = :dotless_who }
+  }
+
+  self
 }
 
 // Undoes the latest conflict in a file's or folder's name. The source is always shorter.
@@ -150,7 +164,7 @@ fn Search.matches_from(edit self, piece: Size, start: Size) -> Bool {
       match @pieces[piece] {
         :literal(_) | :placeholder(:date | :number | :any) => {}
         :placeholder(:name) => (@name, @name_start) = (text, start)
-        :placeholder(:who) => @who = text
+        :placeholder(:who) | :dotless_who => @who = text
       }
 
       return true
@@ -164,7 +178,7 @@ fn Search.matches_from(edit self, piece: Size, start: Size) -> Bool {
 // Each piece takes as much as it can, so that `{name}` keeps the marks of earlier conflicts. But a
 // digit may begin a time, so `{who}` goes no further past its first one than it has to.
 fn Piece.best_end(self, stem: [u8], start: Size) -> Size {
-  if self is not :placeholder(:who) { return stem.size }
+  if self is not :placeholder(:who) | :dotless_who { return stem.size }
   start + (stem[start..].find_where(byte => byte.is_digit()) else return stem.size)
 }
 
@@ -173,6 +187,7 @@ fn Piece.accepts(self, text: Str, pairs_brackets: Bool) -> Bool {
     :literal(literal) => text == literal
     :placeholder(:name) => true  // It's empty for a name such as .profile.
     :placeholder(:who) => not text.is_blank() and (not pairs_brackets or has_paired_brackets(text))
+    :dotless_who => not text.has('.') and Piece.placeholder(:who).accepts(text, pairs_brackets)
     :placeholder(:any) => not pairs_brackets or has_paired_brackets(text)
     :placeholder(:number) => is_number(text)
     :placeholder(:date) => is_date(text)

@@ -5,7 +5,7 @@ import ./contents { Content }
 import ./disk { Gap }
 import ./families { Family, Lineage, Relative }
 import ./findings { Finding }
-import ./patterns { Pattern }
+import ./tools { Naming }
 import ./twins
 import ./verdicts { has_work_of, may_win }
 
@@ -21,10 +21,10 @@ pub data Survey {
   gaps: List<Gap>,
 }
 
-pub fn run(folder: Path, naming: [Pattern], skipped: [Text]) -> Survey {
+pub fn run(folder: Path, naming: Naming, skipped: [Text]) -> Survey {
   top = io.Folder.open_to_read(folder)
   listing = disk.list(top, skipped)
-  copied = families.copies_among(naming, listing.folders)
+  copied = families.copies_among(naming, listing.folders, :folder)
   fingerprints = twins.fingerprints(top, naming, listing, copied)
   copied_folders = with_failures(copied, listing.gaps)
 

@@ -4,6 +4,7 @@ import file_details
 import system { FakeDisk, FileTime }
 import ./colleagues { Aliases, Audience }
 import ./folders
+import ./patterns
 import ./report { View }
 
 with Fs, Disk, FileInfo, FileControl = FakeDisk.new()
@@ -58,7 +59,7 @@ fn plant(files: [Planted]) -> Map<Text, Planted> {
 }
 
 fn survey_team() -> Survey {
-  run("team", [patterns.parse(`{name} ({who} {number}){ext}`)], [])
+  run("team", Naming.new(own_patterns: [patterns.parse(`{name} ({who} {number}){ext}`)]), [])
 }
 
 // Each file that's on a list, with the name on that list.
@@ -171,7 +172,7 @@ fn timeless_entries(top: Str, files: [Timed], numbers: [Int; 3]) -> List<Text> {
     if file.line is some(line) { Fs.write_file("{top}/{folder}/{name}{marks[2]}", line.text) }
   }
 
-  found = run("./{top}", [patterns.parse(`{name} ({who} {number})`)], [])
+  found = run("./{top}", Naming.new(own_patterns: [patterns.parse(`{name} ({who} {number})`)]), [])
   everyone = Audience { aliases: Aliases.new(), reader: none }
   var text = View.all.map(view => report.text(found, view, everyone)).join("")
   for number in numbers { text = text.replace("(Ann {number})", "(Ann)") }

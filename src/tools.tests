@@ -2,7 +2,7 @@ import ./families
 
 // The original, the number of conflicts and the colleague.
 fn traced(tools: [Tool], name: Text) -> (Text, Int, Text?)? {
-  copies = families.copies_among(tools.flat_map(tool => tool.naming()), [name])
+  copies = families.copies_among(Naming.new(tools), [name], :file)
   lineage = (try copies.first()).lineage
   (lineage.original, lineage.conflicts, lineage.who)
 }
@@ -29,6 +29,7 @@ test "Syncthing" {
   first = ".sync-conflict-20270102-093000-AAAAAAA"
   second = ".sync-conflict-20270103-093000-BBBBBBB"
   expect traced([:syncthing], "a{first}{second}.c") == ("a.c", 2, "BBBBBBB")
+  expect traced([:syncthing], "a{first}.c{second}.bak") == ("a.c.bak", 2, "BBBBBBB")
   expect traced([:syncthing], "{first}.profile") == (".profile", 1, "AAAAAAA")
   expect traced([:syncthing], "a.sync-conflict-20170102-093000.c") == ("a.c", 1, none)
 
@@ -196,7 +197,7 @@ fn lineage_after(
   inner: [Conflict],
 ) -> families.Lineage? {
   path = "{folder_name(folder, outer)}/{file_name(file, inner)}"
-  families.copies_among(Tool.all.flat_map(tool => tool.naming()), [path]).first()?.lineage
+  families.copies_among(Naming.new(Tool.all), [path], :file).first()?.lineage
 }
 
 test "a copy in a duplicated folder is traced, and no time changes its precedence" (
@@ -260,4 +261,10 @@ test "a name that only resembles a download keeps its mark" {
   expect traced([:syncthing], "{start}d/a{mark}.tmp") == ("{start}d/a.tmp", 1, "AAAAAAA")
   expect traced([:syncthing], "{start}d{mark}.tmp/a") == ("{start}d.tmp/a", 1, "AAAAAAA")
   expect traced([:dropbox], "{start}a (conflicted copy).tmp") == ("{start}a.tmp", 1, none)
+}
+
+test "a pattern beside Syncthing's may have a dot in its colleague, but can't mark a download" {
+  naming = Naming.new([:syncthing], [patterns.parse(`{name}.by-{who}{ext}`)])
+  expect naming.match_latest("a.by-j.smith.tmp", :file)?.who == "j.smith"
+  expect naming.match_latest(".syncthing.a.by-j.smith.tmp", :file) is none
 }

@@ -5,18 +5,19 @@ import io
 import sha256
 import ./disk { Listing }
 import ./families { Fingerprint, Relative, folder_and_name }
-import ./patterns { Pattern }
+import ./tools { Naming }
 
 // Returns a fingerprint for each twin folder, and each folder inside one. `copied` has the folders
 // that are copies, each before those inside it.
 pub fn fingerprints(
   top: io.Folder,
-  naming: [Pattern],
+  naming: Naming,
   listing: Listing,
   copied: [Relative],
 ) -> Map<Text, Fingerprint> {
   var parts = Map.of(twins_and_inner(copied), path => (path, List<Fingerprint>()))
-  files = families.copies_among(naming, listing.files.filter(path => parts.has(parent(path))))
+  paths = listing.files.filter(path => parts.has(parent(path)))
+  files = families.copies_among(naming, paths, :file)
   for at, digest in cores.map(files, file => disk.tie_breaker(top, file.path)) {
     add_part(edit parts, files[at], Fingerprint { digest })
   }
