@@ -2,6 +2,7 @@
 // each file was made and so never parses a name.
 import file_details
 import system { FakeDisk, FileTime }
+import tasks
 import ./colleagues { Aliases, Audience }
 import ./folders
 import ./patterns
@@ -186,4 +187,24 @@ test "other times in the names change nothing in a report but those names" (
   expected = timeless_entries("team", files, [1000, 1001, 1002])
   expect timeless_entries("later", files, [1000 + days, 1001 + days, 1002 + days]) == expected
   expect timeless_entries("hours", files, [17, 9, 0]) == expected
+}
+
+// Fails the test if examining the one family in the folder takes more than `max_bytes`.
+fn findings_within(max_bytes: Int) -> List<Finding> {
+  naming = Naming.new(own_patterns: [patterns.parse(`{name}~{who}`)])
+  grouped = families.group(naming, io.list_names("team"))
+  (family, _) = tasks.isolated(
+    limits: tasks.Limits { memory: max_bytes },
+    () => examine(io.Folder.open_to_read("team"), grouped[0]),
+  )
+  family.members.map(member => member.finding)
+}
+
+test "thirty identical copies beside one that differs don't each take memory" {
+  log = "2027-01-02 09:30:00,north gate,12345.678,in order\n".repeat(10_000)
+  Fs.write_file("team/log", log)
+  for number in 0..30 { Fs.write_file("team/log~Ann{number}", log) }
+  Fs.write_file("team/log~Bo", "{log}one more\n")
+  expect findings_within(8 * log.size)
+    == [Finding.original] + List.filled(30, Finding.identical(0)) + [:needs_attention(:extends(1))]
 }
