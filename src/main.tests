@@ -505,3 +505,37 @@ test "a second extension doesn't hide a Syncthing copy from its colleague" with 
       == CommandResult { exit_code: 1, stdout: expected }
   })
 }
+
+// Ann, Bo and Cy begin with the same work. A change comes before the file is read, while its family
+// is read or after that, and it must never be put down to either of the other two.
+test "a copy that changes goes to a person, and those that were like it keep their work"
+    with scenarios {
+  (changed, keeper, spare) = each(("Ann", "Bo", "Cy"), ("Bo", "Ann", "Cy"))
+  bytes = each("1\n3\n", "1\n2\n3\n", "1\n\0\n")
+  with_files([("team/a", "1\n")], () => {
+    var outcomes = List<CommandResult>(), operation = 1
+    loop {
+      for who in ["Ann", "Bo", "Cy"] { write_file("team/a ({who} 1)", "1\n2\n") }
+      (outcome, change) = sim.pause_at_file_operation(
+        operation,
+        1m,
+        () => run_command("{survey_team} --families"),
+        _ => write_file("team/a ({changed} 1)", bytes),
+      )
+
+      outcomes.push(outcome)
+      if change is none { break }
+      operation += 1
+    }
+
+    outcomes.dedup()
+    expect outcomes.map(outcome => outcome.exit_code) == [1, 3, 1]
+    remarks = remarks_in(outcomes[1].stdout)
+    expect (try remarks.get("a ({changed} 1)")).starts_with("needs attention: couldn't be read")
+    expect remarks.get("a ({keeper} 1)") == "needs attention: has all of a, and 1 more line"
+    expect remarks.get("a ({spare} 1)") == "identical to a ({keeper} 1)"
+
+    write_file("team/a ({changed} 1)", bytes)
+    expect outcomes[0] == run_command("{survey_team} --families")
+  })
+}

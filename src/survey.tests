@@ -208,3 +208,32 @@ test "thirty identical copies beside one that differs don't each take memory" {
   expect findings_within(8 * log.size)
     == [Finding.original] + List.filled(30, Finding.identical(0)) + [:needs_attention(:extends(1))]
 }
+
+// In one kind of text the bytes take most of the memory, and in the other the list of lines does.
+table Bulk    | line_size: Int | line_count: Int {
+  long_lines  | 1000           | 200
+  short_lines | 2              | 12_000
+}
+
+type Version = Int where 0 <= it <= 2
+type Versions = List<Version> where 1 <= it.size <= 4
+
+// Each version has one more line than the last. There are 24 members, which repeat `versions`.
+test "a family's memory goes by its versions, and saving it changes no finding" (
+  bulk: Bulk,
+  versions: Versions,
+) {
+  line = "x".repeat(bulk.line_size - 1) + "\n"
+  texts = List.filled_by(24, at => line.repeat(bulk.line_count + versions[at % versions.size]))
+  for at, text in texts {
+    Fs.write_file(if at == 0 { "team/log" } else { "team/log~Ann{at.zero_pad(2)}" }, text)
+  }
+
+  precedence = List.filled_by(texts.size, at => families.Precedence { conflicts: at })
+  held = texts.map(text => Content.text(text))
+
+  // A line takes 16 bytes in a list, and a list may have as much room again to spare.
+  version_bytes = 2 * bulk.line_count * (bulk.line_size + 16)
+  expect findings_within((Set.of(versions).size + 1) * version_bytes)
+    == findings.examine(held, precedence, has_original: true)
+}
