@@ -19,6 +19,7 @@
 6. A duplicated folder is called covered only if everything in it was seen, and none of it needs attention. I'm not told that I'm all clear while a folder of mine holds anyone's copy that does.
 7. The survey changes none of our files.
 8. With `--tool`, any chain of that tool's marks, named or nameless, leads back to its original and to the colleague of its latest mark.
+9. Saving memory changes no verdict, and a file that changes while its family is read goes to a person.
 
 ## Other rules
 - A copy belongs to the colleague of the latest conflict in its own name, or, if its name has none, in that of the nearest duplicated folder around it. "Latest" goes by position in the name, and never by date. It's the last mark, or the first if marks go before the name, except that a tool such as Syncthing takes its own mark for an extension if the name has no other, and puts the next before it.

@@ -57,11 +57,11 @@ The compiler also checks that the program can only read files, and the runtime c
 
 ## What's only tested
 The proofs begin after the disk and the names have been read, and stop before the report is printed. These are only tested:
-- Walking and reading the disk, noticing what's unreadable, changes or moves meanwhile, and telling text from binary.
+- Walking and reading the disk, noticing what's unreadable, changes or moves meanwhile, telling text from binary, and holding identical texts only once.
 - Finding a name's original, colleague and times, and putting the original at the head of its family. The built-in patterns are tried on generated copies of copies and duplicated folders, but not against the tools themselves. Patterns of your own are tried in eight shapes.
 - That one copy of a missing folder is kept even if none has a file. The report counts it as a kept file of its own.
 - Passing each step's results to the next, giving a folder of new files just one entry, the report's words and the exit code. On generated folders, both views are compared with a plain model, with `--for`, an alias, copies that name nobody and parts that can't be read.
 - That a file's own times make no difference, and that other times in the names change nothing in a report but those names (see NOTES.md on twins).
 
 ## Size
-On four cores, 300,000 small files take about 4 s and 235 MB, and two 5 GB binaries take 19 s and 13 MB. If any member of a family differs, all its texts are held in memory, identical ones included. So three 200 MB versions of a log take 5 s and 1.2 GB, and 31 identical 40 MB texts beside one that differs take 3.6 GB. If memory runs out, there's no report. Each copy is compared with each kept one, so a single family of 3,000 diverging copies takes 30 s.
+On four cores, 300,000 small files take about 4 s and 235 MB, and two 5 GB binaries take 19 s and 13 MB. If any member of a family differs, each different text in it is held in memory once, along with 16 bytes for each line. So three 200 MB versions of a log take 5 s and 1.2 GB. Identical copies add almost nothing: a 42 MB log of 800,000 lines, 30 identical copies and one that differs take 3 s and 114 MB, which is the memory that the original and the differing copy take alone. If memory runs out, there's no report. Each copy is compared with each kept one, so a single family of 3,000 diverging copies takes 30 s.

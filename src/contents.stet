@@ -1,11 +1,11 @@
 // What a member of a family holds, in the form in which it's compared.
 
 pub type Content =
-  | text(Text)
-  | digest([u8; 32])  // the SHA-256 of a file that's only compared as a whole
-  | link(List<u8>)    // where a symbolic link points
-  | unopened          // a pipe, a socket, a device, or a file with no other to compare it with
-  | unreadable(Text)  // the reason
+  | text(Frozen<Text>)  // shared by the members that hold the same bytes
+  | digest([u8; 32])    // the SHA-256 of a file that's only compared as a whole
+  | link(List<u8>)      // where a symbolic link points
+  | unopened            // a pipe, a socket, a device, or a file with no other to compare it with
+  | unreadable(Text)    // the reason
 
 // What wasn't read is identical to nothing, not even to itself.
 pub fn Content.is_identical_to(self, other: Content) -> Bool {

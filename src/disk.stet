@@ -76,8 +76,9 @@ pub fn read_family(top: io.Folder, paths: [Text]) -> List<Content> {
   // Most copies are identical, and digests show that without holding any file in memory.
   var readings = paths.map(path => read_digest(top, path) catch e { unreadable(path, e) })
   if readings.any(reading => reading.content != readings[0].content) {
+    var loaded = Map<[u8; 32], Frozen<Text>>()
     for edit reading in readings {
-      reading.load_if_text(top) catch e { reading = unreadable(reading.path, e) }
+      reading.load_if_text(top, edit loaded) catch e { reading = unreadable(reading.path, e) }
     }
   }
 
@@ -127,17 +128,33 @@ fn digest_of(file: io.File) -> [u8; 32] {
   hash.digest()
 }
 
-fn Reading.load_if_text(edit self, top: io.Folder) {
-  if @content is not :digest(_) { return }
+// `loaded` has the family's texts so far, by the digests that their files had when first read.
+fn Reading.load_if_text(edit self, top: io.Folder, edit loaded: Map<[u8; 32], Frozen<Text>>) {
+  :digest(digest) = @content else return
 
+  // Either file may have changed since its digest was taken, so the bytes have to match too.
   file = top.open(@path)
+  if loaded.get(digest) is some(text) and holds_exactly(file, text.bytes) {
+    @content = :text(text)
+    return
+  }
+
   var bytes = List<u8>(), at: Size = 0
   while file.next_at(edit at) is some(chunk) {
     if has_control_bytes(chunk) { return }
     bytes.extend(chunk)
   }
 
-  if bytes.into_text() is some(text) { @content = :text(text) }
+  text = Frozen.of(bytes.into_text() else return)
+  loaded[digest] = text
+  @content = :text(text)
+}
+
+fn holds_exactly(file: io.File, bytes: [u8]) -> Bool {
+  var rest = bytes, at: Size = 0
+  while file.next_at(edit at) is some(chunk) { rest = rest.strip_prefix(chunk) else return false }
+
+  rest.is_empty()
 }
 
 // Fails if the file has changed since it was first read, or if a program is writing to it. Half of

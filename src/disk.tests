@@ -1,4 +1,5 @@
 import system { FakeDisk }
+import ./samples { holding }
 
 with Fs, Disk, FileInfo, FileControl = FakeDisk.new()
 
@@ -52,32 +53,42 @@ test "each folder that a deep walk abandons is a gap, and is listed once" {
 test "texts are loaded only when the members differ" {
   same: Content = :digest(sha256.sha256("a\n"))
   expect read_pair("a\n", "a\n") == [same, same]
-  expect read_pair("é\t\r\n", "") == [:text("é\t\r\n"), :text("")]
+  expect read_pair("é\t\r\n", "") == [holding("é\t\r\n"), holding("")]
+}
+
+test "a member shares a text only if it holds just those bytes, whatever the digests said" {
+  start = "line\n".repeat(each(0, 20_000))
+  Fs.write_file("team/a", "{start}ab")
+  var reading = read_digest(team(), "a")
+  other = Frozen.of("{start}{each("", "a", "ab", "ax", "abc")}")
+  var loaded = Map.of_pairs([(sha256.sha256("{start}ab"), other)])
+  reading.load_if_text(team(), edit loaded)
+  expect reading.content == holding("{start}ab")
 }
 
 test "one control or invalid byte makes a file binary, however late it comes" {
   odd: u8 = each(0, 1, 0x1b, 0x7f, 0xe9)
   bytes = concat(["line\n".repeat(each(0, 20_000)), [odd]])
-  expect read_pair("line\n", bytes) == [:text("line\n"), :digest(sha256.sha256(bytes))]
+  expect read_pair("line\n", bytes) == [holding("line\n"), :digest(sha256.sha256(bytes))]
 }
 
 test "a character may straddle two reads" {
   long = "語".repeat(50_000)
-  expect read_pair("", long) == [:text(""), :text(long)]
+  expect read_pair("", long) == [holding(""), holding(long)]
 }
 
 test "a link gives its target, and a pipe is never opened" {
   Fs.write_file("team/a", "text")
   file_details.make_symlink("a", "team/link")
   file_details.make_pipe("team/pipe", 0o600)
-  expect read_family(team(), ["a", "link", "pipe"]) == [:text("text"), :link(['a']), :unopened]
+  expect read_family(team(), ["a", "link", "pipe"]) == [holding("text"), :link(['a']), :unopened]
 }
 
 test "a member that's locked or gone doesn't stop the others from being read" {
   for path in ["team/a", "team/locked"] { Fs.write_file(path, "text") }
   file_details.chmod("team/locked", 0)
   expect read_family(team(), ["locked", "gone", "a"])
-    == [:unreadable("access is denied"), :unreadable("no such file or folder"), :text("text")]
+    == [:unreadable("access is denied"), :unreadable("no such file or folder"), holding("text")]
 }
 
 test "a member that has become a folder is unreadable" {

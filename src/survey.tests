@@ -7,6 +7,7 @@ import ./colleagues { Aliases, Audience }
 import ./folders
 import ./patterns
 import ./report { View }
+import ./samples { holding }
 
 with Fs, Disk, FileInfo, FileControl = FakeDisk.new()
 
@@ -230,7 +231,7 @@ test "a family's memory goes by its versions, and saving it changes no finding" 
   }
 
   precedence = List.filled_by(texts.size, at => families.Precedence { conflicts: at })
-  held = texts.map(text => Content.text(text))
+  held = texts.map(text => holding(text))
 
   // A line takes 16 bytes in a list, and a list may have as much room again to spare.
   version_bytes = 2 * bulk.line_count * (bulk.line_size + 16)

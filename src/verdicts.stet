@@ -76,7 +76,8 @@ pub fn judge(family: [Content], precedence: [Precedence], has_original: Bool) ->
     }
   }
 
-  lines_of = lines_of_each(family)
+  versions = versions_in(family)
+  lines_of = lines_of_each(family, versions)
   order = judging_order(family, lines_of, precedence, has_original)
   var verdicts = List.filled(family.size, Verdict.kept), keepers = List<Size>()
   for turn, member in order {
@@ -125,14 +126,35 @@ pub fn judge(family: [Content], precedence: [Precedence], has_original: Bool) ->
   verdicts
 }
 
-// Each text is split once, however many others it's compared with.
-fn lines_of_each(family: [Content]) -> List<List<Str>> {
-  claim are_lines_of(result, family)
+// Each text is split once, however many members hold it or are compared with it.
+type Version { text: Str, lines: List<Str> }
+  claim @lines == @text.lines()
 
-  family.map(content => if content is :text(text) { text.lines() } else { List<Str>() })
+fn versions_in(family: [Content]) -> List<Version> {
+  claim are_versions_in(result, family)
+
+  var texts = family.map(text_of)
+  texts.sort()
+  texts.dedup()
+  texts.map(text => Version { text, lines: text.lines() })
 }
 
-spec fn are_lines_of(lines_of: [List<Str>], family: [Content]) -> Bool {
+spec fn are_versions_in(versions: [Version], family: [Content]) -> Bool {
+  texts = versions.map(version => version.text)
+  texts.is_sorted() and every content in family { texts.has(text_of(content)) }
+}
+
+fn lines_of_each(family: [Content], versions: [Version]) -> List<[Str]> {
+  proved require are_versions_in(versions, family)
+  claim are_lines_of(result, family)
+
+  family.map(content => {
+    at = versions.partition_point(version => version.text < text_of(content))
+    versions[at].lines[..]
+  })
+}
+
+spec fn are_lines_of(lines_of: [[Str]], family: [Content]) -> Bool {
   lines_of.size == family.size and every member in 0..family.size {
     if family[member] is :text(text) {
       lines_of[member] == text.lines()
@@ -146,7 +168,7 @@ spec fn are_lines_of(lines_of: [List<Str>], family: [Content]) -> Bool {
 // before it.
 fn judging_order(
   family: [Content],
-  lines_of: [List<Str>],
+  lines_of: [[Str]],
   precedence: [Precedence],
   has_original: Bool,
 ) -> List<Size> {
@@ -189,12 +211,7 @@ fn text_of(content: Content) -> Str {
   if content is :text(text) { text } else { "" }
 }
 
-fn judge_member(
-  family: [Content],
-  lines_of: [List<Str>],
-  keepers: [Size],
-  member: Size,
-) -> Verdict {
+fn judge_member(family: [Content], lines_of: [[Str]], keepers: [Size], member: Size) -> Verdict {
   proved require are_lines_of(lines_of, family)
   proved require member < family.size, every keeper in keepers { keeper < family.size }
   claim is_justified(family, keepers, member, result)

@@ -1,3 +1,5 @@
+import ./samples { holding }
+
 fn binary(seed: u8) -> Content { :digest([seed; 32]) }
 
 // Each member takes precedence over those after it.
@@ -6,31 +8,31 @@ fn judge_in_order(family: [Content], has_original: Bool) -> List<Verdict> {
 }
 
 test "a copy is identical to the original, covered by it, or kept" {
-  family: List<Content> = [:text("a\nb\n"), :text("a\nb\n"), :text("b\n"), :text("b\na\n")]
+  family: List<Content> = [holding("a\nb\n"), holding("a\nb\n"), holding("b\n"), holding("b\na\n")]
   expect judge_in_order(family, has_original: true) == [:kept, :identical(0), :covered(0), :kept]
 }
 
 test "the original is kept even when a copy has all its lines" {
-  expect judge_in_order([:text("a\n"), :text("a\nb\n")], has_original: true) == [:kept, :kept]
+  expect judge_in_order([holding("a\n"), holding("a\nb\n")], has_original: true) == [:kept, :kept]
 }
 
 test "in a chain of copies, each is covered by the one that's kept" {
-  family: List<Content> = [:text("a\n"), :text("a\nb\n"), :text("a\nb\nc\n")]
+  family: List<Content> = [holding("a\n"), holding("a\nb\n"), holding("a\nb\nc\n")]
   expect judge_in_order(family, has_original: false) == [:covered(2), :covered(2), :kept]
 }
 
 test "of copies that cover each other, one is kept" {
-  family: List<Content> = [:text("a\r\nb\r\n"), :text("a\nb"), :text("\u{feff}a\nb\n")]
+  family: List<Content> = [holding("a\r\nb\r\n"), holding("a\nb"), holding("\u{feff}a\nb\n")]
   expect judge_in_order(family, has_original: false) == [:kept, :covered(0), :covered(0)]
 }
 
 test "a blank line, a space or a CR that ends no line is a difference" {
   changed = each("a\nb\n\n", "a \nb\n", "a\rb\n", "a\nb\r", "a\n\u{feff}b\n")
-  expect judge_in_order([:text("a\nb\n"), :text(changed)], has_original: true) == [:kept, :kept]
+  expect judge_in_order([holding("a\nb\n"), holding(changed)], has_original: true) == [:kept, :kept]
 }
 
 test "lines that are spread over two kept members don't cover a copy" {
-  family: List<Content> = [:text("a\nx\ny\n"), :text("b\nx\ny\n"), :text("a\nb\n")]
+  family: List<Content> = [holding("a\nx\ny\n"), holding("b\nx\ny\n"), holding("a\nb\n")]
   expect judge_in_order(family, has_original: true) == [:kept, :kept, :kept]
 }
 
@@ -40,24 +42,27 @@ test "each differing binary is kept once" {
 }
 
 test "an empty file is covered by text, but not by a binary" {
-  expect judge_in_order([:text("a"), :text("")], has_original: true) == [:kept, :covered(0)]
-  expect judge_in_order([binary(1), :text("")], has_original: true) == [:kept, :kept]
-  expect judge_in_order([:text("a"), binary(1)], has_original: true) == [:kept, :kept]
+  expect judge_in_order([holding("a"), holding("")], has_original: true) == [:kept, :covered(0)]
+  expect judge_in_order([binary(1), holding("")], has_original: true) == [:kept, :kept]
+  expect judge_in_order([holding("a"), binary(1)], has_original: true) == [:kept, :kept]
 }
 
 test "what wasn't read is kept" {
   unread: Content = each(:unreadable("denied"), :unopened)
-  expect judge_in_order([unread, unread, :text("")], has_original: true) == [:kept, :kept, :kept]
+  expect judge_in_order([unread, unread, holding("")], has_original: true) == [:kept, :kept, :kept]
 }
 
 test "precedence decides between copies that hold the same work, whatever their order" {
   precedence = [Precedence { conflicts: 2 }, Precedence { conflicts: 1 }]
   expect judge([binary(1), binary(1)], precedence, has_original: false) == [:identical(1), :kept]
-  expect judge([:text("a"), :text("a\n")], precedence, has_original: false) == [:covered(1), :kept]
+  expect judge([holding("a"), holding("a\n")], precedence, has_original: false)
+    == [:covered(1), :kept]
 }
 
 test "bytes decide between copies of equal precedence, whatever their order" {
   tied = [Precedence { conflicts: 1 }, Precedence { conflicts: 1 }]
-  expect judge([:text("a\n"), :text("a\r\n")], tied, has_original: false) == [:kept, :covered(0)]
-  expect judge([:text("a\r\n"), :text("a\n")], tied, has_original: false) == [:covered(1), :kept]
+  expect judge([holding("a\n"), holding("a\r\n")], tied, has_original: false)
+    == [:kept, :covered(0)]
+  expect judge([holding("a\r\n"), holding("a\n")], tied, has_original: false)
+    == [:covered(1), :kept]
 }
