@@ -1,14 +1,7 @@
 # Notes
 
 ## Open questions
-- **Which of two twins is kept, when only their times tell them apart?** Twins are two files, or two whole folders, that are alike in everything but the times in their names. Swapping their times gives the same two, so no choice of one can be blind to time (rule 4). Taken as a lot, drawn by digests of their names. It favors neither the older nor the newer, and the report is the same either way but for those times. The alternative is to keep both and ask their colleague, which would break rule 5.
-- **Should duplicated folders be compared as wholes?** Taken as no: each file goes its own way. So if Bo's folder has all of Ann's and more, Ann is still asked about the new files that they share, and Bo about the rest. The alternative is to prefer the fuller folder, and ask only Bo.
-- **Are the built-in patterns the tools' real ones?** They're from memory, and a copy that no pattern fits isn't reported at all. Examples are Dropbox's "Case Conflict" and any mark in another language. A listing of a real team folder would settle it.
-- **Should the program delete the copies that hold nothing new?** The spec calls it a survey, so it only reports. "Kept" is its advice.
-- **Is a line's ending part of the line?** Taken as no, since colleagues use different systems. LF, CR LF, a missing last newline and a byte-order mark make no difference to "covered". Every other byte does.
-- **What is text?** Taken as UTF-8 with no ASCII control characters but tab, LF, CR and form feed. Anything else, including UTF-16 and Latin-1, is binary, which errs toward asking a person. The name plays no part, so a PDF that happens to be all ASCII is text.
-- **Does "found nowhere else" mean the whole shared folder?** Taken as the family. A copy whose work was pasted into an unrelated file still needs attention.
-- **Is an original dropped when a copy has all its lines?** No. It has the name that everyone uses, so it's always kept, and the copy's colleague is told that theirs extends it.
+- **Should a Syncthing mark with an empty device count?** That's one like `plan.sync-conflict-20270102-093000-.txt`. Taken as no, since a device can't be empty or have a dot, so it isn't reported. If Syncthing does write these, `{name}.sync-conflict-{number}-{number}-{ext}` should be built in. As a `--pattern`, it lists them under no colleague.
 
 ## Rules that always hold
 1. My text copy is called covered only if all its lines appear, in order, in one copy that's being kept.
@@ -22,6 +15,13 @@
 9. Saving memory changes no verdict, and a file that changes while its family is read goes to a person.
 
 ## Other rules
+- A survey only reports. "Kept" is its advice.
+- Work "found nowhere else" is found nowhere else in its family. A copy whose work was pasted into an unrelated file still needs attention.
+- The original is always kept. If a copy has all its lines and more, that copy's colleague is told so.
+- Text is UTF-8 with no ASCII control characters but tab, LF, CR and form feed. Anything else, including UTF-16 and Latin-1, is binary. The name plays no part, so a PDF that's all ASCII is text.
+- Line endings don't count. LF, CR LF, a missing last newline and a byte-order mark make no difference to "covered". Every other byte does.
+- Duplicated folders are judged file by file. So if Bo's folder has all of Ann's and more, Ann is still asked about the new files that they share, and Bo about the rest.
+- True twins are two files, or two whole folders, that are alike in everything but the times in their names. The one to keep is chosen by a lot, drawn by digests of their names. It favors neither the older nor the newer, and the report is the same either way but for those times.
 - A copy belongs to the colleague of the latest conflict in its own name, or, if its name has none, in that of the nearest duplicated folder around it. "Latest" goes by position in the name, and never by date. It's the last mark, or the first if marks go before the name, except that a tool such as Syncthing takes its own mark for an extension if the name has no other, and puts the next before it.
 - If a name fits a pattern in several ways, the extension is as short as it can be, and then `{name}` is as long. `{who}` then stops before its first digit, or else as soon after it as it can. So `{who} {any}` splits `Ann Li 2 Jan` rightly, but not `Ann Jan 2` or `Ann Mac2 2 Jan`, which need fixed text that sets the time apart.
 - Colleagues' names are compared without regard to case or how accents are encoded. File names and patterns are compared exactly.

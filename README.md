@@ -24,17 +24,39 @@ Build it with `stet build`, which writes tmp/main, and put that on your PATH as 
 
 | Option | What it does |
 |-|-|
-| `--tool NAME` | Uses the English naming patterns of `dropbox`, `nextcloud`, `seafile` or `syncthing`. |
+| `--tool NAME` | Uses the naming patterns of `dropbox`, `nextcloud`, `seafile` or `syncthing`, which are listed below. |
 | `--pattern PATTERN` | Uses a pattern of your own. Give at least one tool or pattern, and as many as you like. |
 | `--alias DEVICE=NAME` | Gives the copies of a device or an account to a colleague. It can be repeated. |
 | `--for NAME` | Shows only that colleague's copies, and those that name nobody. |
 | `--families` | Shows what became of every copy and duplicated folder, in place of the lists. |
 
-A pattern is fixed text with placeholders. `{name}` is the original's name, less its extension if the pattern ends with `{ext}`. `{who}` is the colleague, `{date}` is like 2027-01-02, `{number}` is digits, and `{any}` is anything or nothing.
-
 The exit code is 0 if no copy needs attention, 1 if some do, 2 if the survey couldn't be run or printed, and 3 if part of the folder couldn't be read. Standard error says which part.
 
 A report describes the files as they were read, so survey again just before you delete anything. A copy whose only edit was to remove lines counts as covered.
+
+## Patterns
+A pattern is fixed text with placeholders. `{name}` is the original's name, less its extension if the pattern ends with `{ext}`. `{who}` is the colleague, `{date}` is like 2027-01-02, `{number}` is digits, and `{any}` is anything or nothing. All that those last three match is taken for a time. These patterns are built in:
+
+| Tool | With a colleague | Without one |
+|-|-|-|
+| `dropbox` | `{name} ({who}'s conflicted copy{any}){ext}` | `{name} (conflicted copy{any}){ext}` |
+| `nextcloud` | `{name} (conflicted copy {who} {date} {number}){ext}` | `{name} (conflicted copy {date} {number}){ext}` |
+| `seafile` | `{name} (SFConflict {who} {date}-{number}-{number}-{number}){ext}` | `{name} (SFConflict {date}-{number}-{number}-{number}){ext}` |
+| `syncthing` | `{name}.sync-conflict-{number}-{number}-{who}{ext}` | `{name}.sync-conflict-{number}-{number}{ext}` |
+
+In the built-in Syncthing pattern, `{who}` is a device, and never has a dot. With that tool, a file named `.syncthing.*.tmp` or `~syncthing~*.tmp` is a download in progress, and has no mark of its own.
+
+**A name that no pattern fits isn't reported,** such as Dropbox's "Case Conflict", or a mark in another language. The built-in patterns haven't been checked against a real team's folder, so look at the names in yours, and add a `--pattern` beside `--tool` for any that they miss:
+
+    $ mkdir office
+    $ printf 'soup\n' > office/menu.txt
+    $ printf 'soup\npie\n' > "office/menu (Case Conflict).txt"
+    $ conflicts office --tool dropbox
+    No conflict copies were found.
+    $ conflicts office --tool dropbox --pattern '{name} (Case Conflict{any}){ext}'
+    (no colleague named): 1 copy, 1 needs attention
+      menu (Case Conflict).txt
+        has all of menu.txt, and 1 more line
 
 ## What's proved
 For any contents that were read from a family:
@@ -58,7 +80,7 @@ The compiler also checks that the program can only read files, and the runtime c
 ## What's only tested
 The proofs begin after the disk and the names have been read, and stop before the report is printed. These are only tested:
 - Walking and reading the disk, noticing what's unreadable, changes or moves meanwhile, telling text from binary, and holding identical texts only once.
-- Finding a name's original, colleague and times, and putting the original at the head of its family. The built-in patterns are tried on generated copies of copies and duplicated folders, but not against the tools themselves. Patterns of your own are tried in eight shapes.
+- Finding a name's original, colleague and times, telling a download from a copy, and putting the original at the head of its family. The built-in patterns are tried on generated copies of copies and duplicated folders, but not against the tools themselves. Patterns of your own are tried in eight shapes.
 - That one copy of a missing folder is kept even if none has a file. The report counts it as a kept file of its own.
 - Passing each step's results to the next, giving a folder of new files just one entry, the report's words and the exit code. On generated folders, both views are compared with a plain model, with `--for`, an alias, copies that name nobody and parts that can't be read.
 - That a file's own times make no difference, and that other times in the names change nothing in a report but those names (see NOTES.md on twins).
