@@ -268,3 +268,8 @@ test "a pattern beside Syncthing's may have a dot in its colleague, but can't ma
   expect naming.match_latest("a.by-j.smith.tmp", :file)?.who == "j.smith"
   expect naming.match_latest(".syncthing.a.by-j.smith.tmp", :file) is none
 }
+
+test "a colleague's unpaired bracket doesn't hide their mark in an extension" {
+  expect traced([:dropbox], "a (Ann's conflicted copy).c (Bo :)'s conflicted copy).bak")
+    == ("a.c.bak", 2, "Bo :)")
+}
