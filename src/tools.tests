@@ -273,3 +273,15 @@ test "a colleague's unpaired bracket doesn't hide their mark in an extension" {
   expect traced([:dropbox], "a (Ann's conflicted copy).c (Bo :)'s conflicted copy).bak")
     == ("a.c.bak", 2, "Bo :)")
 }
+
+test "a mark after an earlier copy's extension is the latest, whoever it names" (
+  earlier: Conflict,
+  later: Style,
+) {
+  who = if later.tool == :syncthing { "AAAAAAA" } else { each("Bo :)", "Bo :(", "j.smith") }
+  mark = Conflict { style: later, author: :ann }.mark().replace("Ann", who)
+  ending = each("", ".bak", ".bak.gz")
+  latest: Text? = if later.is_signed { "{who}" } else { none }
+  expect traced([earlier.style.tool, later.tool], "a{earlier.mark()}.c{mark}{ending}")
+    == ("a.c{ending}", 2, latest)
+}
