@@ -2,6 +2,7 @@
 
 ## Open questions
 - **Should a Syncthing mark with an empty device count?** That's one like `plan.sync-conflict-20270102-093000-.txt`. Taken as no, since a device can't be empty or have a dot, so it isn't reported. If Syncthing does write these, `{name}.sync-conflict-{number}-{number}-{ext}` should be built in. As a `--pattern`, it lists them under no colleague.
+- **May a colleague's name have a bracket with no partner?** Taken as yes, but a few names then fit a pattern in two ways, and are misread, against rule 8. If a mark by `Bo :)` lands at the dot inside a mark by `j.smith`, the colleague is read as `j (Bo :)`. If it's a Dropbox mark before an extension with a bracket, such as `.2 (old).bak`, the original isn't found. Either way the copy is still listed.
 
 ## Rules that always hold
 1. My text copy is called covered only if all its lines appear, in order, in one copy that's being kept.

@@ -75,6 +75,8 @@ fn find_latest(patterns: [Pattern], name: Str, pairs_brackets: Bool) -> Match? {
     if name[dot] != '.' { continue }
 
     before = best_match(patterns, each => each.match_stem(name, dot, pairs_brackets)) else continue
+    if pairs_brackets and unpaired_mark_after(patterns, name, dot) is some(later) { return later }
+
     after =
       best_match(patterns, each => each.match_after(name, dot, pairs_brackets)) else return before
 
@@ -84,6 +86,15 @@ fn find_latest(patterns: [Pattern], name: Str, pairs_brackets: Bool) -> Match? {
   }
 
   best_match(patterns, each => each.match_stem(name, name.size, pairs_brackets))
+}
+
+// A search that pairs brackets can't see a mark by "Bo :)", and would take it for an extension.
+fn unpaired_mark_after(patterns: [Pattern], name: Str, dot: Size) -> Match? {
+  if not has_paired_brackets(name[..dot]) { return none }  // The dot may be inside a mark.
+
+  later = try match_latest(patterns, name[dot..])
+  if has_paired_brackets(try later.who) { return none }
+  Match { ..later, source: name[..dot] + later.source }
 }
 
 // A pattern that removes more has swallowed an earlier conflict too. The mark settles a tie, so

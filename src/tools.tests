@@ -274,6 +274,11 @@ test "a colleague's unpaired bracket doesn't hide their mark in an extension" {
     == ("a.c.bak", 2, "Bo :)")
 }
 
+test "the end of a mark that a later one splits isn't taken for a mark" {
+  expect traced([:dropbox], "a (j (Bo's conflicted copy).smith (2)'s conflicted copy)")
+    == ("a", 2, "Bo")
+}
+
 test "a mark after an earlier copy's extension is the latest, whoever it names" (
   earlier: Conflict,
   later: Style,
