@@ -1,8 +1,7 @@
 # Notes
 
 ## Open questions
-- **Should a Syncthing mark with an empty device count?** That's one like `plan.sync-conflict-20270102-093000-.txt`. Taken as no, since a device can't be empty or have a dot, so it isn't reported. If Syncthing does write these, `{name}.sync-conflict-{number}-{number}-{ext}` should be built in. As a `--pattern`, it lists them under no colleague.
-- **May a colleague's name have a bracket with no partner?** Taken as yes, but a few names then fit a pattern in two ways, and are misread, against rule 8. If a mark by `Bo :)` lands at the dot inside a mark by `j.smith`, the colleague is read as `j (Bo :)`. If it's a Dropbox mark before an extension with a bracket, such as `.2 (old).bak`, the original isn't found. Either way the copy is still listed.
+- **May the program look above DIR?** A missing DIR may have missing folders above it too. To refuse one on another file system without making anything, the program has to look at the nearest folder that exists, which the command line doesn't name. Taken as yes, so the runtime now confines only its changes, and not its reading. If DIR's parent had to exist, reading could be confined again.
 
 ## Rules that always hold
 1. My text copy is called covered only if all its lines appear, in order, in one copy that's being kept.
@@ -11,12 +10,14 @@
 4. Clock times never decide which member is kept, whether they're on a file or in its name. Nor does any digit that `{date}`, `{number}` or `{any}` matches, apart from the lot between true twins.
 5. Every copy that needs attention is on one colleague's list, and I'm not asked about a copy whose work is all in another kept one.
 6. A duplicated folder is called covered only if everything in it was seen, and none of it needs attention. I'm not told that I'm all clear while a folder of mine holds anyone's copy that does.
-7. The survey changes none of our files.
-8. With `--tool`, any chain of that tool's marks, named or nameless, leads back to its original and to the colleague of its latest mark.
+7. A plain survey or a dry run changes nothing.
+8. With `--tool`, any chain of that tool's marks, named or nameless, leads back to its original and to the colleague of its latest mark. The exceptions are two shapes of name with an unpaired bracket in a colleague's name, which README.md gives.
 9. Saving memory changes no verdict, and a file that changes while its family is read goes to a person.
+10. Setting aside never takes work out of our folder. For each file that moves, a member that stays is identical to it or covers it, and nothing that's kept or unread moves.
+11. Neither command deletes or replaces a file, even if it's killed midway.
+12. Putting back undoes setting aside: the same files and folders, and each file with its bytes, permissions and modification time.
 
 ## Other rules
-- A survey only reports. "Kept" is its advice.
 - Work "found nowhere else" is found nowhere else in its family. A copy whose work was pasted into an unrelated file still needs attention.
 - The original is always kept. If a copy has all its lines and more, that copy's colleague is told so.
 - Text is UTF-8 with no ASCII control characters but tab, LF, CR and form feed. Anything else, including UTF-16 and Latin-1, is binary. The name plays no part, so a PDF that's all ASCII is text.
@@ -40,6 +41,15 @@
 - A folder counts as unreadable if a walk can't finish it. That happens when it moves just as it's opened, or when a folder changes while the walk is more than about 64 levels below it.
 - `--tool` leaves out that tool's store of old files at the top of the folder, which is .dropbox.cache or .stversions.
 - With `--tool syncthing`, a file whose name begins with `.syncthing.` or `~syncthing~` and ends with `.tmp` is a download in progress. It has no mark of its own under any pattern, at any depth, but inside a duplicated folder it's surveyed like any other file. A folder with such a name keeps its marks.
-- The device in the built-in Syncthing pattern never has a dot. Under any other pattern a colleague may, as in j.smith.
+- The device in the built-in Syncthing pattern never has a dot, and a mark with an empty device names nobody. Under any other pattern a colleague may, as in j.smith.
 - A name that's nothing but a conflict's mark isn't a copy.
 - In a report, a name's control characters and invalid bytes are written as `\xNN`, and a backslash as `\\`.
+- A spare copy that stays because it or its keeper has changed is a failure like any other: it's named on standard error, and the exit code is 3. A change of permissions or owner counts as a change.
+- What's set aside is checked again in DIR, and goes straight back if it or its keeper has just changed. If it can't go back, it stays in DIR, and standard error says so.
+- An empty duplicated folder holds no work, so it goes even if its original has gone since the survey.
+- Entries are in the order of their paths' raw bytes, and a folder's path ends with its slash, as in the lists. A blank line follows the notice of an unknown name, as in a survey.
+- Missing folders above DIR are made too, open only to their owner. DIR is refused if it isn't a folder, can't be made, is a link that leads nowhere, or is on another mount of the same file system.
+- A folder that's made on a file's path gets the permissions of the folder that the file came from, less the umask, and its owner can always use it. So setting aside shows a private folder's copies to nobody new.
+- `--put-back` leaves out the tool's store of old files at the top of DIR, as a survey does. It leaves what it can't list in DIR, and the exit code is then 3.
+- If a file or a link has taken a duplicated folder's name, all of that folder stays in DIR, and just the folder is named.
+- If the report can't be printed, the exit code is 2, though the moves have been made.
