@@ -42,9 +42,11 @@ A pattern is fixed text with placeholders. `{name}` is the original's name, less
 | `dropbox` | `{name} ({who}'s conflicted copy{any}){ext}` | `{name} (conflicted copy{any}){ext}` |
 | `nextcloud` | `{name} (conflicted copy {who} {date} {number}){ext}` | `{name} (conflicted copy {date} {number}){ext}` |
 | `seafile` | `{name} (SFConflict {who} {date}-{number}-{number}-{number}){ext}` | `{name} (SFConflict {date}-{number}-{number}-{number}){ext}` |
-| `syncthing` | `{name}.sync-conflict-{number}-{number}-{who}{ext}` | `{name}.sync-conflict-{number}-{number}{ext}` |
+| `syncthing` | `{name}.sync-conflict-{number}-{number}-{who}{ext}` | `{name}.sync-conflict-{number}-{number}{ext}`, or with a `-` before `{ext}` |
 
 In the built-in Syncthing pattern, `{who}` is a device, and never has a dot. With that tool, a file named `.syncthing.*.tmp` or `~syncthing~*.tmp` is a download in progress, and has no mark of its own.
+
+Two shapes of name are misread, both with a colleague whose name has a bracket with no partner, such as `Bo :)`. If their mark lands at the dot inside a mark by `j.smith`, the colleague is read as `j (Bo :)`. If it's a Dropbox mark before an extension with a bracket, such as `.2 (old).bak`, the original isn't found. Either way the copy is still listed.
 
 **A name that no pattern fits isn't reported,** such as Dropbox's "Case Conflict", or a mark in another language. The built-in patterns haven't been checked against a real team's folder, so look at the names in yours, and add a `--pattern` beside `--tool` for any that they miss:
 

@@ -465,6 +465,19 @@ test "bytes decide between two copies whose marks differ in the hour" with scena
   })
 }
 
+test "a Syncthing mark with an empty device names nobody" with scenarios {
+  expected = """
+    (no colleague named): 1 copy, 1 needs attention
+      plan.sync-conflict-20270102-093000-.txt
+        has all of plan.txt, and 1 more line
+
+    """
+  with_files([("team/plan.txt", "venue\n")], () => {
+    write_file("team/plan.sync-conflict-20270102-093000-.txt", "venue\nband\n")
+    expect run_command("team --tool syncthing") == CommandResult { exit_code: 1, stdout: expected }
+  })
+}
+
 const syncthing_copy = "plan.sync-conflict-20270102-093000-AAAAAAA.txt"
 
 test "a download in progress isn't a Syncthing copy" with scenarios {

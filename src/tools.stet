@@ -32,6 +32,7 @@ fn Tool.patterns(self) -> List<Pattern> {
     :syncthing => [
       `{name}.sync-conflict-{number}-{number}-{who}{ext}`,
       `{name}.sync-conflict-{number}-{number}{ext}`,
+      `{name}.sync-conflict-{number}-{number}-{ext}`,
     ]
   }
 

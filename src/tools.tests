@@ -63,6 +63,7 @@ table Style          | tool: Tool | is_signed: Bool {
   seafile_unsigned   | :seafile   | false
   syncthing          | :syncthing | true
   syncthing_unsigned | :syncthing | false
+  syncthing_blank    | :syncthing | false
 }
 
 table Author | account: Str     | device: Str {
@@ -109,7 +110,7 @@ fn Conflict.mark(self) -> Text {
     :nextcloud_unsigned => " (conflicted copy {date} {clock_digits})"
     :seafile => " (SFConflict {who} {date}-{clock.replace(":", "-")})"
     :seafile_unsigned => " (SFConflict {date}-{clock.replace(":", "-")})"
-    :syncthing => ".sync-conflict-{day_digits}-{clock_digits}-{who}"
+    :syncthing | :syncthing_blank => ".sync-conflict-{day_digits}-{clock_digits}-{who}"
     :syncthing_unsigned => ".sync-conflict-{day_digits}-{clock_digits}"
   }
 }
