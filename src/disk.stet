@@ -4,7 +4,7 @@ import file_details
 import file_trees
 import io
 import sha256
-import system
+import system { FileTime }
 import unix { Metadata }
 import ./contents { Content, has_control_bytes }
 
@@ -13,6 +13,11 @@ pub data Gap { path: Text, reason: Text }
 
 // Paths are relative to the top. `files` has everything that isn't a folder.
 pub data Listing { files: List<Text> = [], folders: List<Text> = [], gaps: List<Gap> = [] }
+
+// What a file or a link was like just before it was read.
+pub type Stamp { is_file: Bool, id: FileId, size: Int, modified: FileTime, changed: FileTime }
+
+type FileId { device: Int, inode: Int }
 
 // `skipped` names folders at the top that are left out.
 pub fn list(top: io.Folder, skipped: [Text]) -> Listing {
@@ -69,9 +74,9 @@ fn Walk.finish(take self) -> Listing {
   take @listing
 }
 
-// Returns what each of a family's members holds.
-pub fn read_family(top: io.Folder, paths: [Text]) -> List<Content> {
-  if paths.size == 1 { return [:unopened] }
+// Returns what each of a family's members holds, and the stamps of those that were read.
+pub fn read_family(top: io.Folder, paths: [Text]) -> (List<Content>, List<Stamp?>) {
+  if paths.size == 1 { return ([:unopened], [none]) }
 
   // Most copies are identical, and digests show that without holding any file in memory.
   var readings = paths.map(path => read_digest(top, path) catch e { unreadable(path, e) })
@@ -84,12 +89,14 @@ pub fn read_family(top: io.Folder, paths: [Text]) -> List<Content> {
 
   // This comes after all the reads, so there was a moment when the members all held these contents.
   for edit reading in readings {
-    reading.confirm(top) catch e { reading = unreadable(reading.path, e) }
+    stamp = reading.stamp else continue
+    stamp.confirm(top, reading.path) catch e { reading = unreadable(reading.path, e) }
   }
 
+  stamps = readings.map(reading => reading.stamp)
   var found = List<Content>()
   for reading in take readings { found.push(reading.content) }
-  found
+  (found, stamps)
 }
 
 // A file's digest or a link's target, which only orders twin folders. Nothing's safety rests on it,
@@ -103,11 +110,11 @@ pub fn tie_breaker(top: io.Folder, path: Str) -> List<u8> {
   }
 }
 
-// `before` is from just before the file was first read, and is none once a read has failed.
-type Reading { path: Text, content: Content, before: Metadata? }
+// `stamp` is none once a read has failed.
+type Reading { path: Text, content: Content, stamp: Stamp? }
 
 fn unreadable(path: Str, failure: io.Error) -> Reading {
-  Reading { path, content: :unreadable("{failure.reason}"), before: none }
+  Reading { path, content: :unreadable("{failure.reason}"), stamp: none }
 }
 
 fn read_digest(top: io.Folder, path: Str) -> Reading {
@@ -119,7 +126,7 @@ fn read_digest(top: io.Folder, path: Str) -> Reading {
     :pipe | :socket | :char_device | :block_device | :unknown => :unopened
   }
 
-  Reading { path, content, before }
+  Reading { path, content, stamp: Stamp.new(before) }
 }
 
 fn digest_of(file: io.File) -> [u8; 32] {
@@ -157,19 +164,23 @@ fn holds_exactly(file: io.File, bytes: [u8]) -> Bool {
   rest.is_empty()
 }
 
+fn Stamp.new(of: Metadata) -> Stamp {
+  Stamp {
+    is_file: of.kind == :file,
+    id: FileId { device: of.device, inode: of.inode },
+    size: of.size,
+    modified: of.modified,
+    changed: of.changed,
+  }
+}
+
 // Fails if the file has changed since it was first read, or if a program is writing to it. Half of
 // a download would otherwise look like a covered copy.
-fn Reading.confirm(self, top: io.Folder) {
-  before = @before else return
-  if before.kind is :file and top.is_open_for_writing(@path) == true {
-    fail top.error(@path, :busy)
-  }
+pub fn Stamp.confirm(self, top: io.Folder, path: Str) {
+  if @is_file and top.is_open_for_writing(path) == true { fail top.error(path, :busy) }
 
   // A synchronizing tool sets `modified` as it likes, but only the kernel sets `changed`.
-  now = metadata(top, @path)
-  if not now.is_same_file(before) or now.size != before.size or now.changed != before.changed {
-    fail top.error(@path, :changed)
-  }
+  if Stamp.new(metadata(top, path)) != self { fail top.error(path, :changed) }
 }
 
 fn metadata(top: io.Folder, path: Str) -> Metadata {

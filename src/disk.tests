@@ -8,7 +8,7 @@ fn team() -> io.Folder { io.Folder.open_to_read("team") }
 fn read_pair(first: [u8], second: [u8]) -> List<Content> {
   Fs.write_file("team/a", first)
   Fs.write_file("team/b", second)
-  read_family(team(), ["a", "b"])
+  read_family(team(), ["a", "b"]).0
 }
 
 test "the walk follows no link, and skips a folder only at the top" {
@@ -81,19 +81,19 @@ test "a link gives its target, and a pipe is never opened" {
   Fs.write_file("team/a", "text")
   file_details.make_symlink("a", "team/link")
   file_details.make_pipe("team/pipe", 0o600)
-  expect read_family(team(), ["a", "link", "pipe"]) == [holding("text"), :link(['a']), :unopened]
+  expect read_family(team(), ["a", "link", "pipe"]).0 == [holding("text"), :link(['a']), :unopened]
 }
 
 test "a member that's locked or gone doesn't stop the others from being read" {
   for path in ["team/a", "team/locked"] { Fs.write_file(path, "text") }
   file_details.chmod("team/locked", 0)
-  expect read_family(team(), ["locked", "gone", "a"])
+  expect read_family(team(), ["locked", "gone", "a"]).0
     == [:unreadable("access is denied"), :unreadable("no such file or folder"), holding("text")]
 }
 
 test "a member that has become a folder is unreadable" {
   for path in ["team/a", "team/b/c"] { Fs.write_file(path, "") }
-  expect read_family(team(), ["a", "b"]) is [:text(""), :unreadable(_)]
+  expect read_family(team(), ["a", "b"]).0 is [:text(""), :unreadable(_)]
 }
 
 test "a file that a program is writing isn't trusted" {
@@ -101,4 +101,24 @@ test "a file that a program is writing isn't trusted" {
   writer = io.open_to_write("team/b")
   expect read_pair("one\ntwo\n", "one\n") is [:text(_), :unreadable(_)]
   writer.close()
+}
+
+test "a stamp holds until its file changes in any way, goes or is opened for writing" {
+  for path in ["team/a", "team/b"] { Fs.write_file(path, "text") }
+  stamp = try read_family(team(), ["a", "b"]).1[1]
+  stamp.confirm(team(), "b")
+
+  editor = io.Folder.open_to_edit("team")
+  writer = editor.open_to_write("b")
+  expect stamp.confirm(team(), "b") fails io.Error { reason: :busy, .. }
+
+  // This leaves the same size and the same modification time.
+  Fs.time += 1_000_000_000
+  writer.write_at(0, "next")
+  writer.close()
+  file_details.set_metadata(editor, "b", modified: stamp.modified)
+  expect stamp.confirm(team(), "b") fails io.Error { reason: :changed, .. }
+
+  editor.remove("b")
+  expect stamp.confirm(team(), "b") fails io.Error { reason: :missing, .. }
 }

@@ -2,7 +2,7 @@
 import cores
 import io
 import ./contents { Content }
-import ./disk { Gap }
+import ./disk { Gap, Stamp }
 import ./families { Family, Lineage, Relative }
 import ./findings { Finding }
 import ./tools { Naming }
@@ -10,7 +10,13 @@ import ./twins
 import ./verdicts { has_work_of, may_win }
 
 // `dependents` counts the copies that can be given up because this member is kept.
-pub data Member { path: Text, lineage: Lineage, finding: Finding, dependents: Int = 0 }
+pub data Member {
+  path: Text,
+  lineage: Lineage,
+  finding: Finding,
+  dependents: Int = 0,
+  stamp: Stamp? = none,  // none if it wasn't read
+}
 
 pub data ExaminedFamily { original: Text, members: List<Member> }
 pub data CopiedFolder { path: Text, lineage: Lineage, listing_failure: Text? }
@@ -62,20 +68,21 @@ fn accounted_for(listing: disk.Listing, copied: [CopiedFolder], of_files: [Famil
 
 // Also returns the members that couldn't be read.
 fn examine(top: io.Folder, family: Family) -> (ExaminedFamily, List<Gap>) {
-  held = disk.read_family(top, family.members.map(member => member.path))
-  examined = ExaminedFamily { original: family.original, members: assess(family.members, held) }
-  (examined, gaps_among(family.members, held))
+  (held, stamps) = disk.read_family(top, family.members.map(member => member.path))
+  members = assess(family.members, held, stamps)
+  (ExaminedFamily { original: family.original, members }, gaps_among(family.members, held))
 }
 
 // `held` is what each relative holds.
-fn assess(relatives: [Relative], held: [Content]) -> List<Member> {
-  require relatives.size > 0, held.size == relatives.size
+fn assess(relatives: [Relative], held: [Content], stamps: [Stamp?]) -> List<Member> {
+  require relatives.size > 0, held.size == relatives.size, stamps.size == relatives.size
   claim result.size == relatives.size
 
   // **A finding stays with its file,** and no copy is let off as the original.
   claim every at, member in result {
     member.path == relatives[at].path
       and member.lineage == relatives[at].lineage
+      and member.stamp == stamps[at]
       and (member.finding is :original) == (at == 0 and member.lineage.conflicts == 0)
   }
 
@@ -106,6 +113,7 @@ fn assess(relatives: [Relative], held: [Content]) -> List<Member> {
     lineage: relatives[at].lineage,
     finding: found[at],
     dependents: found.count(other => other == :identical(at) or other == :covered(at)),
+    stamp: stamps[at],
   })
 }
 

@@ -103,6 +103,14 @@ test "a duplicated folder is covered just when nothing in it is listed" (files: 
   }
 }
 
+fn Survey.without_stamps(take self) -> Survey {
+  for edit family in @families {
+    for edit member in family.members { member.stamp = none }
+  }
+
+  self
+}
+
 test "the files' times make no difference" (timed: List<(Planted, u32)>) {
   _ = plant(timed.map(each => each.0))
   before = survey_team()
@@ -111,7 +119,7 @@ test "the files' times make no difference" (timed: List<(Planted, u32)>) {
     file_details.set_metadata(team, file.path(), modified: FileTime.from_seconds(seconds))
   }
 
-  expect survey_team() == before
+  expect survey_team().without_stamps() == before.without_stamps()
 }
 
 // It's d/e if there's an `inner`, and otherwise d.
