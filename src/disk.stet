@@ -183,6 +183,6 @@ pub fn Stamp.confirm(self, top: io.Folder, path: Str) {
   if Stamp.new(metadata(top, path)) != self { fail top.error(path, :changed) }
 }
 
-fn metadata(top: io.Folder, path: Str) -> Metadata {
+pub fn metadata(top: io.Folder, path: Str) -> Metadata {
   file_details.metadata_in(top, path) else fail top.error(path, :missing)
 }
