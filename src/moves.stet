@@ -1,6 +1,5 @@
-// Moves things between the shared folder and the one where they're set aside. A move is a single
-// rename that replaces nothing, so wherever the program is killed, each file is in one or the
-// other.
+// Moves things between the shared folder and the one where they're set aside. A move is one rename
+// that replaces nothing, so wherever the program is killed, each file is in one or the other.
 import file_details
 import io
 import ./disk
