@@ -19,6 +19,9 @@ pub type Stamp { is_file: Bool, id: FileId, size: Int, modified: FileTime, chang
 
 type FileId { device: Int, inode: Int }
 
+// A rename sets a file's `changed`, under all its hard links. This has the times that ours set.
+pub type OwnRenames { changed: Map<FileId, FileTime> }
+
 // `skipped` names folders at the top that are left out.
 pub fn list(top: io.Folder, skipped: [Text]) -> Listing {
   // A walk silently misses what moves from ahead of it to behind it, but the next walk finds that.
@@ -172,6 +175,18 @@ fn Stamp.new(of: Metadata) -> Stamp {
     modified: of.modified,
     changed: of.changed,
   }
+}
+
+pub fn OwnRenames.new() -> OwnRenames { OwnRenames { changed: Map() } }
+
+// The program has just moved something to `path`.
+pub fn OwnRenames.add(edit self, top: io.Folder, path: Str) {
+  now = Stamp.new(metadata(top, path))
+  @changed[now.id] = now.changed
+}
+
+pub fn Stamp.after(self, renames: OwnRenames) -> Stamp {
+  Stamp { ..self, changed: renames.changed.get(@id) else @changed }
 }
 
 // Fails if the file has changed since it was first read, or if a program is writing to it. Half of

@@ -5,6 +5,16 @@ import io
 import ./disk
 import ./families { folder_and_name }
 
+// Why something can't move. `path` is where the trouble is, which may be another file.
+pub data Obstacle { path: Text, reason: Text }
+
+// Something that should have moved. A folder's path ends with a slash.
+pub data Stuck { path: Text, obstacle: Obstacle }
+
+pub fn Obstacle.new(path: Str, failure: io.Error) -> Obstacle {
+  Obstacle { path, reason: "{failure.reason}" }
+}
+
 // Moves the file, link or folder at `path` to the same path in `into`. A failure leaves no new
 // folder behind.
 pub fn move(from: io.Folder, into: io.Folder, path: Str) {
