@@ -2,18 +2,37 @@
 import cli
 import io
 import system
+import ./aside { Refusal }
 import ./colleagues { Aliases, Audience }
+import ./disk { Gap }
 import ./folders { keeps_nothing, members_of }
+import ./moves { Stuck }
 import ./patterns { Pattern }
 import ./report { shown }
+import ./setting_aside
+import ./spares
 import ./survey { Survey }
 import ./tools { Naming, Tool }
 
-// **Read only.** The survey changes no file.
-claim never uses files except [files.read]
+// **A plain survey changes nothing.** One function does all the changing, and only when it's asked.
+claim never uses files except [files.read, setting_aside.carry_out]
+
+claim before setting_aside.carry_out {
+  any cli.read<Options> returned options { options.set_aside is not none }
+}
+
+// **No file is deleted, replaced or written,** wherever the program stops.
+claim never uses files except [
+  files.read,
+  io.Folder.open_to_edit,
+  io.make_private_folders,
+  io.Folder.make_folders,
+  io.Folder.rename_new,
+  io.Folder.remove_folder_if_empty,
+]
 
 // Groups a synchronized folder's conflict copies with their originals, and finds those that hold
-// work found nowhere else. It changes nothing.
+// work found nowhere else. It changes nothing, unless it's asked to set the spare ones aside.
 data Options {
   folder: cli.File,
   tools: List<Tool>,     // use this tool's naming patterns
@@ -21,11 +40,15 @@ data Options {
   aliases: List<Text>,   // give a device's or an account's copies to this colleague
   reader: Text?,         // report to one colleague only
   families: Bool,        // show every copy by family, in place of the colleagues' lists
-} where tools.size + patterns.size > 0, "say how copies are named, with --tool or --pattern"
+  set_aside: cli.File?,  // move the spare copies to this folder, which must be empty or missing
+}
+  where tools.size + patterns.size > 0, "say how copies are named, with --tool or --pattern",
+    not (families and set_aside is not none), "--families only goes with a plain survey"
 
 Options is cli.Cli {
   folder as "FOLDER", tools as "-t --tool"
   patterns as "-p --pattern PATTERN", aliases as "--alias DEVICE=NAME", reader as "--for NAME"
+  set_aside as "--set-aside DIR"
 }
 
 table Outcome     | exit_code: u8 {
@@ -40,7 +63,12 @@ type Failure { message: Text }
 fn main() -> u8 {
   options = cli.read<Options>("conflicts") catch e { return cli.report(e) }
   outcome = run(options) catch e {
-    return io.report(Outcome.failed.exit_code, "conflicts: {system.unquoted_line(e.message)}")
+    message = match e {
+      Failure(failure) => failure.message
+      io.Error(failure) => failure.unquoted()
+    }
+
+    return io.report(Outcome.failed.exit_code, "conflicts: {system.unquoted_line(message)}")
   }
 
   outcome.exit_code
@@ -50,20 +78,47 @@ fn run(options: Options) -> Outcome {
   naming = Naming.new(options.tools, options.patterns.map(parse_pattern))
   skipped = options.tools.flat_map(tool => tool.private_folders())
   audience = Audience { aliases: parse_aliases(options.aliases), reader: options.reader }
-  found = survey.run(options.folder.path(), naming, skipped) catch e {
-    fail Failure { message: e.unquoted() }
+  shared = options.folder.path()
+  if options.set_aside is some(dir) {
+    aside.check_for_setting_aside(dir.setting(), shared) catch Refusal(why) {
+      fail refused(dir, why)
+    }
+
+    return set_aside(shared, dir.path(), survey.run(shared, naming, skipped), audience)
   }
 
+  found = survey.run(shared, naming, skipped)
   text = report.text(found, if options.families { :by_family } else { :by_colleague }, audience)
+  print(text, found.gaps)
+  outcome_of(found, audience)
+}
+
+fn set_aside(shared: Path, dir: Path, found: Survey, audience: Audience) -> Outcome {
+  chosen = spares.choose(found, audience)
+  progress = setting_aside.carry_out(shared, dir, chosen)
+  print(report.set_aside_text(found, audience, progress.moved), found.gaps)
+  print_stuck("set aside", progress.stuck)
+  if progress.stuck.is_empty() { outcome_of(found, audience) } else { :incomplete }
+}
+
+fn refused(dir: cli.File, refusal: Refusal) -> Failure {
+  Failure { message: "{dir.text()}: {refusal.message}" }
+}
+
+fn print(text: Str, gaps: [Gap]) {
   io.write_stdout(text) catch e {
     fail Failure { message: "the report is cut short: {e.reason}" }
   }
 
-  for gap in found.gaps {
+  for gap in gaps {
     io.print_error("conflicts: couldn't read {shown(gap.path)}: {gap.reason}")
   }
+}
 
-  outcome_of(found, audience)
+fn print_stuck(action: Str, stuck: [Stuck]) {
+  for each in stuck {
+    io.print_error("conflicts: couldn't {action} {report.stuck_text(each)}")
+  }
 }
 
 fn parse_pattern(text: Text) -> Pattern {

@@ -1,4 +1,5 @@
 // These tests run the real main on a simulated machine.
+import file_details
 import io
 import sim
 import server/scenarios { CommandResult, main_host, run_command, write_file }
@@ -550,5 +551,149 @@ test "a copy that changes goes to a person, and those that were like it keep the
 
     write_file("team/a ({changed} 1)", bytes)
     expect outcomes[0] == run_command("{survey_team} --families")
+  })
+}
+
+const dropbox_team = "team --tool dropbox"
+
+const conflicted: [(Str, [u8])] = [
+  ("team/plan.txt", "venue\nbudget\n"),
+  ("team/plan (Ann's conflicted copy 2027-01-02).txt", "venue\nband\n"),
+  ("team/plan (Bo's conflicted copy 2027-01-01).txt", "venue\nband\ncake\n"),
+  ("team/plan (conflicted copy 2027-01-03).txt", "venue\nbudget\n"),
+  ("team/docs/a.txt", "a\nb\n"),
+  ("team/docs/c.txt", "c\n"),
+  ("team/docs (Ann's conflicted copy 2027-01-02)/a.txt", "a\n"),
+  ("team/docs (Ann's conflicted copy 2027-01-02)/c (Bo's conflicted copy 2027-01-01).txt", "c\n"),
+  ("team/docs (Bo's conflicted copy 2027-01-01)/a.txt", "a\nb\n"),
+  ("team/docs (Bo's conflicted copy 2027-01-01)/c.txt", "c\nd\n"),
+]
+
+const spare_entries = """
+    docs (Ann's conflicted copy 2027-01-02)/
+      holds nothing new: 1 identical, 1 covered, 0 kept
+    docs (Bo's conflicted copy 2027-01-01)/a.txt
+      identical to docs/a.txt
+    plan (Ann's conflicted copy 2027-01-02).txt
+      covered by plan (Bo's conflicted copy 2027-01-01).txt
+    plan (conflicted copy 2027-01-03).txt
+      identical to plan.txt
+
+  """
+
+// All that's below `top`, with its permissions, and a file's bytes and modification time. A
+// folder's path ends with a slash.
+fn tree(top: Path) -> Map<Text, Text> {
+  var found = Map<Text, Text>()
+  if not io.exists(top) { return found }
+
+  folder = io.Folder.open_to_read(top)
+  for entry in folder.walk("", _ => true) {
+    mode = file_details.metadata_in(folder, entry.name)?.mode else panic("it was just listed")
+    match entry.stat.kind {
+      :folder => found["{entry.name}/"] = "{mode}"
+      :file => found[entry.name] = "{mode} {entry.stat.modified} {folder.read_text(entry.name)}"
+      else => found[entry.name] = file_details.link_target_in(folder, entry.name).utf8_lossy()
+    }
+  }
+
+  found
+}
+
+test "the spare copies are set aside, and those that need attention stay" with scenarios {
+  expected = """
+    Bo: 2 copies, 2 need attention
+      docs (Bo's conflicted copy 2027-01-01)/c.txt
+        has all of docs/c.txt, and 1 more line
+      plan (Bo's conflicted copy 2027-01-01).txt
+        diverges from plan.txt: 2 new lines, starting at line 2
+
+    """
+  with_files(conflicted, () => {
+    expect run_command("{dropbox_team} --set-aside spare") == CommandResult {
+      exit_code: 1,
+      stdout: "{spare_entries}Set aside 5 files.\nSome copies still need attention.\n",
+    }
+
+    expect run_command(dropbox_team) == CommandResult { exit_code: 1, stdout: expected }
+    expect file_details.metadata("spare", follow: false)?.mode == 0o700
+  })
+}
+
+test "a colleague sets aside their own copies, and those that name nobody" with scenarios {
+  expected = """
+      docs (Ann's conflicted copy 2027-01-02)/
+        holds nothing new: 1 identical, 1 covered, 0 kept
+      plan (Ann's conflicted copy 2027-01-02).txt
+        covered by plan (Bo's conflicted copy 2027-01-01).txt
+      plan (conflicted copy 2027-01-03).txt
+        identical to plan.txt
+    Set aside 4 files.
+
+    """
+  with_files(conflicted, () => {
+    expect run_command("{dropbox_team} --set-aside spare --for Ann")
+      == CommandResult { stdout: expected }
+  })
+}
+
+test "the notice of an unknown name comes before what's set aside" with scenarios {
+  expected = """
+    No conflict copy names Bob. They name Ann, Bo.
+
+      plan (conflicted copy 2027-01-03).txt
+        identical to plan.txt
+    Set aside 1 file.
+
+    """
+  with_files(conflicted, () => {
+    expect run_command("{dropbox_team} --set-aside spare --for Bob")
+      == CommandResult { stdout: expected }
+  })
+}
+
+test "a missing folder is made even if nothing is spare" with scenarios {
+  with_files([("team/a", "")], () => {
+    expect run_command("{survey_team} --set-aside new/spare")
+      == CommandResult { stdout: "Set aside 0 files.\n" }
+    expect io.exists("new/spare")
+  })
+}
+
+test "the rest is set aside when part of the folder can't be read or changed" with scenarios {
+  with_files(
+    [("team/a", ""), ("team/a (Ann 1)", ""), ("team/d/b", ""), ("team/d/b (Bo 1)", "")],
+    () => {
+      (mode, failure) = each((0o500, "set aside d/b (Bo 1)"), (0, "read d"))
+      file_details.chmod("team/d", mode)
+      expect run_command("{survey_team} --set-aside spare") == CommandResult {
+        exit_code: 3,
+        stdout: "  a (Ann 1)\n    identical to a\nSet aside 1 file.\n",
+        stderr: "conflicts: couldn't {failure}: access is denied\n",
+      }
+
+      expect tree("spare").keys() == ["a (Ann 1)"]
+    },
+  )
+}
+
+test "a command that's refused changes nothing" with scenarios {
+  with_files(conflicted, () => {
+    write_file("full/mine", "")
+    before = tree(".")
+    options = each(
+      "--set-aside ./team/spare",
+      "--set-aside team",
+      "--set-aside .",
+      "--set-aside full",
+      "--set-aside full/mine",
+      "--set-aside /tmp/new/spare",
+      "--set-aside spare --families",
+      "--set-aside spare --alias x",
+    )
+    outcome = run_command("{dropbox_team} {options}")
+    expect outcome.exit_code == 2 and outcome.stdout.is_empty() and not outcome.stderr.is_empty()
+    expect run_command("nowhere --tool dropbox --set-aside spare").exit_code == 2
+    expect tree(".") == before and not io.exists("/tmp/new")
   })
 }

@@ -3,7 +3,9 @@ import system
 import ./colleagues { Audience, Item, Worklist }
 import ./findings { Concern }
 import ./folders { Summaries, Summary }
-import ./survey { ExaminedFamily, Survey }
+import ./moves { Stuck }
+import ./spares { Spare }
+import ./survey { ExaminedFamily, Member, Survey }
 
 pub type View = by_colleague | by_family
 
@@ -18,6 +20,34 @@ pub fn text(found: Survey, view: View, audience: Audience) -> Text {
   })
 
   if sections.is_empty() { "No conflict copies were found.\n" } else { sections.join("\n") }
+}
+
+pub fn set_aside_text(found: Survey, audience: Audience, moved: [read Spare]) -> Text {
+  var lines = if unknown_reader_section(found, audience) is some(notice) {
+    "{notice}\n"
+  } else {
+    ""
+  }
+
+  for spare in moved {
+    lines.add(match spare {
+      :file(each) => spare_entry(each.member, each.keeper)
+      :folder(whole) => folder_entry(whole.summary)
+    })
+  }
+
+  lines.add("Set aside {moved.sum(spare => spare.file_count()).with_noun("file", "files")}.\n")
+  if colleagues.worklists(found, audience).any(list => not list.items.is_empty()) {
+    lines.add("Some copies still need attention.\n")
+  }
+
+  lines
+}
+
+pub fn stuck_text(stuck: Stuck) -> Text {
+  (path, obstacle) = (stuck.path, stuck.obstacle)
+  culprit = if obstacle.path == path.trim_suffix("/") { "" } else { "{shown(obstacle.path)}: " }
+  "{shown(path)}: {culprit}{obstacle.reason}"
 }
 
 // This gives the names that were found, so that a misspelled one isn't taken for good news.
@@ -100,17 +130,20 @@ fn family_sections(found: Survey, audience: Audience) -> List<Text> {
 fn family_section(family: ExaminedFamily) -> Text {
   var section = "{shown(family.original)}\n"
   for member in family.members {
-    remark: Text = match member.finding {
+    section.add(match member.finding {
       :original => continue
-      :identical(keeper) => "identical to {shown(family.members[keeper].path)}"
-      :covered(keeper) => "covered by {shown(family.members[keeper].path)}"
-      :needs_attention(concern) => "needs attention: {explain(concern, family.original)}"
-    }
-
-    section.add(entry(member.path, remark))
+      :identical(keeper) | :covered(keeper) => spare_entry(member, family.members[keeper])
+      :needs_attention(concern) =>
+        entry(member.path, "needs attention: {explain(concern, family.original)}")
+    })
   }
 
   section
+}
+
+fn spare_entry(spare: Member, keeper: Member) -> Text {
+  relation = if spare.finding is :identical(_) { "identical to" } else { "covered by" }
+  entry(spare.path, "{relation} {shown(keeper.path)}")
 }
 
 fn entry(path: Str, remark: Str) -> Text { "  {shown(path)}\n    {remark}\n" }
