@@ -4,5 +4,5 @@ stet 55 sha384:26ddffcae810c9e652173bd82c143449b901fbec22662ef3d37be99e9c436ea6b
 limits src/main.stet
   // To see which file system a missing DIR would be on, it looks at the folders above it.
   may read anything
-  may edit $1, $--set-aside
-  only src/moves, src/setting_aside may use files except files.read
+  may edit $1, $--set-aside, $--put-back
+  only src/moves, src/putting_back, src/setting_aside may use files except files.read

@@ -5,9 +5,9 @@ import system { Setting }
 import unix { FileInfo }
 
 pub table Refusal   | message: Str {
-  overlaps          | "it can't be the shared folder, be inside it or contain it"
-  other_file_system | "it's on another file system than the shared folder"
-  not_empty         | "it isn't empty"
+  overlaps          | "DIR can't be the shared folder, be inside it or contain it"
+  other_file_system | "DIR is on another file system than the shared folder"
+  not_empty         | "DIR isn't empty"
 }
 
 pub fn check_for_setting_aside(dir: Setting, shared: Path) {

@@ -6,19 +6,23 @@ import ./aside { Refusal }
 import ./colleagues { Aliases, Audience }
 import ./disk { Gap }
 import ./folders { keeps_nothing, members_of }
-import ./moves { Stuck }
 import ./patterns { Pattern }
+import ./putting_back
 import ./report { shown }
 import ./setting_aside
 import ./spares
 import ./survey { Survey }
 import ./tools { Naming, Tool }
 
-// **A plain survey changes nothing.** One function does all the changing, and only when it's asked.
-claim never uses files except [files.read, setting_aside.carry_out]
+// **A plain survey changes nothing.** Two functions make all the changes, and only when asked to.
+claim never uses files except [files.read, setting_aside.carry_out, putting_back.carry_out]
 
 claim before setting_aside.carry_out {
   any cli.read<Options> returned options { options.set_aside is not none }
+}
+
+claim before putting_back.carry_out {
+  any cli.read<Options> returned options { options.put_back is not none }
 }
 
 // **No file is deleted, replaced or written,** wherever the program stops.
@@ -32,7 +36,7 @@ claim never uses files except [
 ]
 
 // Groups a synchronized folder's conflict copies with their originals, and finds those that hold
-// work found nowhere else. It changes nothing, unless it's asked to set the spare ones aside.
+// work found nowhere else. It changes nothing, unless it's asked to move the spare ones.
 data Options {
   folder: cli.File,
   tools: List<Tool>,     // use this tool's naming patterns
@@ -41,14 +45,17 @@ data Options {
   reader: Text?,         // report to one colleague only
   families: Bool,        // show every copy by family, in place of the colleagues' lists
   set_aside: cli.File?,  // move the spare copies to this folder, which must be empty or missing
+  put_back: cli.File?,   // move the copies in this folder back
 }
   where tools.size + patterns.size > 0, "say how copies are named, with --tool or --pattern",
-    not (families and set_aside is not none), "--families only goes with a plain survey"
+    set_aside is none or put_back is none, "--set-aside and --put-back don't go together",
+    not families or (set_aside is none and put_back is none), "--families is for a plain survey",
+    put_back is none or reader is none, "--put-back doesn't go with --for"
 
 Options is cli.Cli {
   folder as "FOLDER", tools as "-t --tool"
   patterns as "-p --pattern PATTERN", aliases as "--alias DEVICE=NAME", reader as "--for NAME"
-  set_aside as "--set-aside DIR"
+  set_aside as "--set-aside DIR", put_back as "--put-back DIR"
 }
 
 table Outcome     | exit_code: u8 {
@@ -63,8 +70,9 @@ type Failure { message: Text }
 fn main() -> u8 {
   options = cli.read<Options>("conflicts") catch e { return cli.report(e) }
   outcome = run(options) catch e {
-    message = match e {
+    message: Text = match e {
       Failure(failure) => failure.message
+      Refusal(refusal) => refusal.message
       io.Error(failure) => failure.unquoted()
     }
 
@@ -80,11 +88,13 @@ fn run(options: Options) -> Outcome {
   audience = Audience { aliases: parse_aliases(options.aliases), reader: options.reader }
   shared = options.folder.path()
   if options.set_aside is some(dir) {
-    aside.check_for_setting_aside(dir.setting(), shared) catch Refusal(why) {
-      fail refused(dir, why)
-    }
-
+    aside.check_for_setting_aside(dir.setting(), shared)
     return set_aside(shared, dir.path(), survey.run(shared, naming, skipped), audience)
+  }
+
+  if options.put_back is some(dir) {
+    aside.check_for_putting_back(dir.path(), shared)
+    return put_back(shared, dir.path(), putting_back.plan(shared, dir.path(), naming, skipped))
   }
 
   found = survey.run(shared, naming, skipped)
@@ -96,29 +106,30 @@ fn run(options: Options) -> Outcome {
 fn set_aside(shared: Path, dir: Path, found: Survey, audience: Audience) -> Outcome {
   chosen = spares.choose(found, audience)
   progress = setting_aside.carry_out(shared, dir, chosen)
-  print(report.set_aside_text(found, audience, progress.moved), found.gaps)
-  print_stuck("set aside", progress.stuck)
-  if progress.stuck.is_empty() { outcome_of(found, audience) } else { :incomplete }
+  failures = report.failures("set aside", progress.stuck)
+  print(report.set_aside_text(found, audience, progress.moved), found.gaps, failures)
+  if failures.is_empty() { outcome_of(found, audience) } else { :incomplete }
 }
 
-fn refused(dir: cli.File, refusal: Refusal) -> Failure {
-  Failure { message: "{dir.text()}: {refusal.message}" }
+fn put_back(shared: Path, dir: Path, planned: putting_back.Plan) -> Outcome {
+  progress = putting_back.carry_out(shared, dir, planned)
+  failures =
+    report.failures("put back", progress.stuck) + report.failures("remove", progress.unremoved)
+  print(report.put_back_text(progress.files), planned.gaps, failures)
+  if failures.is_empty() and planned.gaps.is_empty() { :all_clear } else { :incomplete }
 }
 
-fn print(text: Str, gaps: [Gap]) {
+fn print(text: Str, gaps: [Gap], failures: [Text] = []) {
   io.write_stdout(text) catch e {
+    complain(failures)  // The other moves were made, so these still matter.
     fail Failure { message: "the report is cut short: {e.reason}" }
   }
 
-  for gap in gaps {
-    io.print_error("conflicts: couldn't read {shown(gap.path)}: {gap.reason}")
-  }
+  complain(gaps.map(gap => "couldn't read {shown(gap.path)}: {gap.reason}") + failures)
 }
 
-fn print_stuck(action: Str, stuck: [Stuck]) {
-  for each in stuck {
-    io.print_error("conflicts: couldn't {action} {report.stuck_text(each)}")
-  }
+fn complain(messages: [Text]) {
+  for message in messages { io.print_error("conflicts: {message}") }
 }
 
 fn parse_pattern(text: Text) -> Pattern {

@@ -679,7 +679,7 @@ test "the rest is set aside when part of the folder can't be read or changed" wi
 
 test "a command that's refused changes nothing" with scenarios {
   with_files(conflicted, () => {
-    write_file("full/mine", "")
+    for name in ["mine", "a (conflicted copy)"] { write_file("full/{name}", "") }
     before = tree(".")
     options = each(
       "--set-aside ./team/spare",
@@ -690,10 +690,70 @@ test "a command that's refused changes nothing" with scenarios {
       "--set-aside /tmp/new/spare",
       "--set-aside spare --families",
       "--set-aside spare --alias x",
+      "--put-back spare",
+      "--put-back team",
+      "--put-back .",
+      "--put-back /tmp",
+      "--put-back full --families",
+      "--put-back full --for Ann",
+      "--put-back full --set-aside spare",
     )
     outcome = run_command("{dropbox_team} {options}")
     expect outcome.exit_code == 2 and outcome.stdout.is_empty() and not outcome.stderr.is_empty()
     expect run_command("nowhere --tool dropbox --set-aside spare").exit_code == 2
     expect tree(".") == before and not io.exists("/tmp/new")
+  })
+}
+
+const spare_files = """
+    docs (Ann's conflicted copy 2027-01-02)/a.txt
+    docs (Ann's conflicted copy 2027-01-02)/c (Bo's conflicted copy 2027-01-01).txt
+    docs (Bo's conflicted copy 2027-01-01)/a.txt
+    plan (Ann's conflicted copy 2027-01-02).txt
+    plan (conflicted copy 2027-01-03).txt
+
+  """
+
+test "putting back undoes setting aside, and leaves the folder ready for another" with scenarios {
+  with_files(conflicted, () => {
+    before = tree("team")
+    expect run_command("{dropbox_team} --set-aside spare").exit_code == 1
+    expect run_command("{dropbox_team} --put-back spare")
+      == CommandResult { stdout: "{spare_files}Put back 5 files.\n" }
+    expect tree("team") == before and io.list_names("spare").is_empty()
+    expect run_command("{dropbox_team} --put-back spare")
+      == CommandResult { stdout: "Put back 0 files.\n" }
+    expect run_command("{dropbox_team} --set-aside spare --for Ann").exit_code == 0
+  })
+}
+
+const anns_plan = "plan (Ann's conflicted copy 2027-01-02).txt"
+
+test "a copy whose name is taken stays, and the rest are put back" with scenarios {
+  menu = "old/menu (Bo's conflicted copy 2027-01-01).txt"
+  with_files([("team/plan.txt", "venue\n"), ("spare/readme.txt", "mine\n")], () => {
+    write_file("team/{anns_plan}", "new work\n")
+    write_file("spare/{anns_plan}", "venue\n")
+    write_file("spare/{menu}", "soup\n")
+    expect run_command("{dropbox_team} --put-back spare") == CommandResult {
+      exit_code: 3,
+      stdout: "  {menu}\nPut back 1 file.\n",
+      stderr: "conflicts: couldn't put back {anns_plan}: it already exists\n",
+    }
+
+    expect io.read_text("team/{anns_plan}") == "new work\n"
+    expect io.read_text("spare/{anns_plan}") == "venue\n"
+    expect tree("spare").keys() == [anns_plan, "readme.txt"] and tree("team").has(menu)
+  })
+}
+
+test "putting back is incomplete if part of the folder can't be listed" with scenarios {
+  with_files([("team/a", ""), ("spare/a (Ann 1)", ""), ("spare/d/b (Bo 1)", "")], () => {
+    file_details.chmod("spare/d", 0)
+    expect run_command("{survey_team} --put-back spare") == CommandResult {
+      exit_code: 3,
+      stdout: "  a (Ann 1)\nPut back 1 file.\n",
+      stderr: "conflicts: couldn't read d: access is denied\n",
+    }
   })
 }

@@ -44,10 +44,17 @@ pub fn set_aside_text(found: Survey, audience: Audience, moved: [read Spare]) ->
   lines
 }
 
-pub fn stuck_text(stuck: Stuck) -> Text {
-  (path, obstacle) = (stuck.path, stuck.obstacle)
-  culprit = if obstacle.path == path.trim_suffix("/") { "" } else { "{shown(obstacle.path)}: " }
-  "{shown(path)}: {culprit}{obstacle.reason}"
+pub fn put_back_text(files: [Text]) -> Text {
+  lines = files.sorted_by(path => system.raw_name_bytes(path)).map(path => "  {shown(path)}\n")
+  lines.join("") + "Put back {files.size.with_noun("file", "files")}.\n"
+}
+
+pub fn failures(action: Str, stuck: [Stuck]) -> List<Text> {
+  stuck.map(each => {
+    (path, obstacle) = (each.path, each.obstacle)
+    culprit = if obstacle.path == path.trim_suffix("/") { "" } else { "{shown(obstacle.path)}: " }
+    "couldn't {action} {shown(path)}: {culprit}{obstacle.reason}"
+  })
 }
 
 // This gives the names that were found, so that a misspelled one isn't taken for good news.
