@@ -3,6 +3,7 @@ import file_details
 import io
 import system { Setting }
 import unix { FileInfo }
+import ./foresight
 
 pub table Refusal   | message: Str {
   overlaps          | "DIR can't be the shared folder, be inside it or contain it"
@@ -16,7 +17,9 @@ pub fn check_for_setting_aside(dir: Setting, shared: Path) {
     check_same_mount("{dir}", shared)
     if not io.list_names("{dir}").is_empty() { fail Refusal.not_empty }
   } else {
-    check_same_mount(nearest_existing(dir), shared)
+    above = nearest_existing(dir)
+    check_same_mount(above, shared)
+    foresight.check_writable(above)
   }
 }
 

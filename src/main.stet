@@ -14,15 +14,16 @@ import ./spares
 import ./survey { Survey }
 import ./tools { Naming, Tool }
 
-// **A plain survey changes nothing.** Two functions make all the changes, and only when asked to.
+// **A plain survey or a dry run changes nothing.** Two functions make all the changes, and each is
+// called only if the command line asks for it.
 claim never uses files except [files.read, setting_aside.carry_out, putting_back.carry_out]
 
 claim before setting_aside.carry_out {
-  any cli.read<Options> returned options { options.set_aside is not none }
+  any cli.read<Options> returned options { options.set_aside is not none and not options.dry_run }
 }
 
 claim before putting_back.carry_out {
-  any cli.read<Options> returned options { options.put_back is not none }
+  any cli.read<Options> returned options { options.put_back is not none and not options.dry_run }
 }
 
 // **No file is deleted, replaced or written,** wherever the program stops.
@@ -46,11 +47,14 @@ data Options {
   families: Bool,        // show every copy by family, in place of the colleagues' lists
   set_aside: cli.File?,  // move the spare copies to this folder, which must be empty or missing
   put_back: cli.File?,   // move the copies in this folder back
+  dry_run: Bool,         // say what would be set aside or put back, and change nothing
 }
   where tools.size + patterns.size > 0, "say how copies are named, with --tool or --pattern",
     set_aside is none or put_back is none, "--set-aside and --put-back don't go together",
     not families or (set_aside is none and put_back is none), "--families is for a plain survey",
-    put_back is none or reader is none, "--put-back doesn't go with --for"
+    put_back is none or reader is none, "--put-back doesn't go with --for",
+    not dry_run or set_aside is not none or put_back is not none,
+    "--dry-run needs --set-aside or --put-back"
 
 Options is cli.Cli {
   folder as "FOLDER", tools as "-t --tool"
@@ -89,12 +93,14 @@ fn run(options: Options) -> Outcome {
   shared = options.folder.path()
   if options.set_aside is some(dir) {
     aside.check_for_setting_aside(dir.setting(), shared)
-    return set_aside(shared, dir.path(), survey.run(shared, naming, skipped), audience)
+    found = survey.run(shared, naming, skipped)
+    return set_aside(shared, dir.path(), found, audience, options.dry_run)
   }
 
   if options.put_back is some(dir) {
     aside.check_for_putting_back(dir.path(), shared)
-    return put_back(shared, dir.path(), putting_back.plan(shared, dir.path(), naming, skipped))
+    planned = putting_back.plan(shared, dir.path(), naming, skipped)
+    return put_back(shared, dir.path(), planned, options.dry_run)
   }
 
   found = survey.run(shared, naming, skipped)
@@ -103,19 +109,35 @@ fn run(options: Options) -> Outcome {
   outcome_of(found, audience)
 }
 
-fn set_aside(shared: Path, dir: Path, found: Survey, audience: Audience) -> Outcome {
+fn set_aside(
+  shared: Path,
+  dir: Path,
+  found: Survey,
+  audience: Audience,
+  is_dry_run: Bool,
+) -> Outcome {
   chosen = spares.choose(found, audience)
-  progress = setting_aside.carry_out(shared, dir, chosen)
+  progress = if is_dry_run {
+    setting_aside.preview(shared, dir, chosen)
+  } else {
+    setting_aside.carry_out(shared, dir, chosen)
+  }
+
   failures = report.failures("set aside", progress.stuck)
-  print(report.set_aside_text(found, audience, progress.moved), found.gaps, failures)
+  print(report.set_aside_text(found, audience, progress.moved, is_dry_run), found.gaps, failures)
   if failures.is_empty() { outcome_of(found, audience) } else { :incomplete }
 }
 
-fn put_back(shared: Path, dir: Path, planned: putting_back.Plan) -> Outcome {
-  progress = putting_back.carry_out(shared, dir, planned)
+fn put_back(shared: Path, dir: Path, planned: putting_back.Plan, is_dry_run: Bool) -> Outcome {
+  progress = if is_dry_run {
+    putting_back.preview(shared, dir, planned)
+  } else {
+    putting_back.carry_out(shared, dir, planned)
+  }
+
   failures =
     report.failures("put back", progress.stuck) + report.failures("remove", progress.unremoved)
-  print(report.put_back_text(progress.files), planned.gaps, failures)
+  print(report.put_back_text(progress.files, is_dry_run), planned.gaps, failures)
   if failures.is_empty() and planned.gaps.is_empty() { :all_clear } else { :incomplete }
 }
 

@@ -588,7 +588,7 @@ fn tree(top: Path) -> Map<Text, Text> {
   if not io.exists(top) { return found }
 
   folder = io.Folder.open_to_read(top)
-  for entry in folder.walk("", _ => true) {
+  for entry in folder.walk("", _ => true, on_failure: (path, e) => found["{path}/?"] = "{e}") {
     mode = file_details.metadata_in(folder, entry.name)?.mode else panic("it was just listed")
     match entry.stat.kind {
       :folder => found["{entry.name}/"] = "{mode}"
@@ -598,6 +598,19 @@ fn tree(top: Path) -> Map<Text, Text> {
   }
 
   found
+}
+
+// A dry run comes first. It has to change nothing, and say what the real one then does.
+fn rehearse_and_run(arguments: Str) -> CommandResult {
+  before = tree(".")
+  rehearsed = run_command("{arguments} --dry-run")
+  expect tree(".") == before
+
+  outcome = run_command(arguments)
+  stdout =
+    outcome.stdout.replace("Set aside", "Would set aside").replace("Put back", "Would put back")
+  expect rehearsed == CommandResult { ..outcome, stdout }
+  outcome
 }
 
 test "the spare copies are set aside, and those that need attention stay" with scenarios {
@@ -610,7 +623,7 @@ test "the spare copies are set aside, and those that need attention stay" with s
 
     """
   with_files(conflicted, () => {
-    expect run_command("{dropbox_team} --set-aside spare") == CommandResult {
+    expect rehearse_and_run("{dropbox_team} --set-aside spare") == CommandResult {
       exit_code: 1,
       stdout: "{spare_entries}Set aside 5 files.\nSome copies still need attention.\n",
     }
@@ -632,7 +645,7 @@ test "a colleague sets aside their own copies, and those that name nobody" with 
 
     """
   with_files(conflicted, () => {
-    expect run_command("{dropbox_team} --set-aside spare --for Ann")
+    expect rehearse_and_run("{dropbox_team} --set-aside spare --for Ann")
       == CommandResult { stdout: expected }
   })
 }
@@ -647,14 +660,14 @@ test "the notice of an unknown name comes before what's set aside" with scenario
 
     """
   with_files(conflicted, () => {
-    expect run_command("{dropbox_team} --set-aside spare --for Bob")
+    expect rehearse_and_run("{dropbox_team} --set-aside spare --for Bob")
       == CommandResult { stdout: expected }
   })
 }
 
 test "a missing folder is made even if nothing is spare" with scenarios {
   with_files([("team/a", "")], () => {
-    expect run_command("{survey_team} --set-aside new/spare")
+    expect rehearse_and_run("{survey_team} --set-aside new/spare")
       == CommandResult { stdout: "Set aside 0 files.\n" }
     expect io.exists("new/spare")
   })
@@ -666,7 +679,7 @@ test "the rest is set aside when part of the folder can't be read or changed" wi
     () => {
       (mode, failure) = each((0o500, "set aside d/b (Bo 1)"), (0, "read d"))
       file_details.chmod("team/d", mode)
-      expect run_command("{survey_team} --set-aside spare") == CommandResult {
+      expect rehearse_and_run("{survey_team} --set-aside spare") == CommandResult {
         exit_code: 3,
         stdout: "  a (Ann 1)\n    identical to a\nSet aside 1 file.\n",
         stderr: "conflicts: couldn't {failure}: access is denied\n",
@@ -698,7 +711,7 @@ test "a command that's refused changes nothing" with scenarios {
       "--put-back full --for Ann",
       "--put-back full --set-aside spare",
     )
-    outcome = run_command("{dropbox_team} {options}")
+    outcome = rehearse_and_run("{dropbox_team} {options}")
     expect outcome.exit_code == 2 and outcome.stdout.is_empty() and not outcome.stderr.is_empty()
     expect run_command("nowhere --tool dropbox --set-aside spare").exit_code == 2
     expect tree(".") == before and not io.exists("/tmp/new")
@@ -717,13 +730,13 @@ const spare_files = """
 test "putting back undoes setting aside, and leaves the folder ready for another" with scenarios {
   with_files(conflicted, () => {
     before = tree("team")
-    expect run_command("{dropbox_team} --set-aside spare").exit_code == 1
-    expect run_command("{dropbox_team} --put-back spare")
+    expect rehearse_and_run("{dropbox_team} --set-aside spare").exit_code == 1
+    expect rehearse_and_run("{dropbox_team} --put-back spare")
       == CommandResult { stdout: "{spare_files}Put back 5 files.\n" }
     expect tree("team") == before and io.list_names("spare").is_empty()
-    expect run_command("{dropbox_team} --put-back spare")
+    expect rehearse_and_run("{dropbox_team} --put-back spare")
       == CommandResult { stdout: "Put back 0 files.\n" }
-    expect run_command("{dropbox_team} --set-aside spare --for Ann").exit_code == 0
+    expect rehearse_and_run("{dropbox_team} --set-aside spare --for Ann").exit_code == 0
   })
 }
 
@@ -735,7 +748,7 @@ test "a copy whose name is taken stays, and the rest are put back" with scenario
     write_file("team/{anns_plan}", "new work\n")
     write_file("spare/{anns_plan}", "venue\n")
     write_file("spare/{menu}", "soup\n")
-    expect run_command("{dropbox_team} --put-back spare") == CommandResult {
+    expect rehearse_and_run("{dropbox_team} --put-back spare") == CommandResult {
       exit_code: 3,
       stdout: "  {menu}\nPut back 1 file.\n",
       stderr: "conflicts: couldn't put back {anns_plan}: it already exists\n",
@@ -750,10 +763,25 @@ test "a copy whose name is taken stays, and the rest are put back" with scenario
 test "putting back is incomplete if part of the folder can't be listed" with scenarios {
   with_files([("team/a", ""), ("spare/a (Ann 1)", ""), ("spare/d/b (Bo 1)", "")], () => {
     file_details.chmod("spare/d", 0)
-    expect run_command("{survey_team} --put-back spare") == CommandResult {
+    expect rehearse_and_run("{survey_team} --put-back spare") == CommandResult {
       exit_code: 3,
       stdout: "  a (Ann 1)\nPut back 1 file.\n",
       stderr: "conflicts: couldn't read d: access is denied\n",
     }
+  })
+}
+
+test "a dry run needs something to rehearse" with scenarios {
+  with_files(conflicted, () => {
+    outcome = run_command("{dropbox_team} --dry-run {each("", "--families")}")
+    expect outcome.exit_code == 2 and outcome.stdout.is_empty()
+  })
+}
+
+test "a folder that can't be made is refused, even in a dry run" with scenarios {
+  with_files(conflicted, () => {
+    io.make_folders("locked")
+    file_details.chmod("locked", 0o500)
+    expect rehearse_and_run("{dropbox_team} --set-aside locked/new/spare").exit_code == 2
   })
 }

@@ -45,7 +45,7 @@ pub fn remove_emptied(top: io.Folder, folder: Str) {
 }
 
 // The folders on `path` that have to be made, from the innermost outward.
-fn missing_folders(top: io.Folder, path: Str) -> List<Str> {
+pub fn missing_folders(top: io.Folder, path: Str) -> List<Str> {
   var missing = List<Str>(), folder = folder_and_name(path).0
   while not folder.is_empty() {
     match file_details.metadata_in(top, folder)?.kind {

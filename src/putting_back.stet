@@ -4,6 +4,7 @@ import file_details
 import io
 import ./disk { Gap }
 import ./families { copies_among, folder_and_name }
+import ./foresight { Side }
 import ./moves { Obstacle, Stuck }
 import ./tools { Kind, Naming }
 
@@ -61,6 +62,22 @@ pub fn carry_out(shared: Path, dir: Path, planned: Plan) -> Progress {
   }
 
   for folder in reverse planned.merged { progress.tidy(aside, folder) }
+  progress
+}
+
+// What `carry_out` would move now.
+pub fn preview(shared: Path, dir: Path, planned: Plan) -> Progress {
+  (from, into) = (Side.new(dir), Side.new(shared))
+  var progress = Progress {}
+  for step in planned.steps {
+    foresight.check_move(from, into, step.path) catch e {
+      progress.stuck.push(step.stuck(e))
+      continue
+    }
+
+    progress.files.extend(step.files)
+  }
+
   progress
 }
 

@@ -22,7 +22,12 @@ pub fn text(found: Survey, view: View, audience: Audience) -> Text {
   if sections.is_empty() { "No conflict copies were found.\n" } else { sections.join("\n") }
 }
 
-pub fn set_aside_text(found: Survey, audience: Audience, moved: [read Spare]) -> Text {
+pub fn set_aside_text(
+  found: Survey,
+  audience: Audience,
+  moved: [read Spare],
+  is_dry_run: Bool,
+) -> Text {
   var lines = if unknown_reader_section(found, audience) is some(notice) {
     "{notice}\n"
   } else {
@@ -36,7 +41,8 @@ pub fn set_aside_text(found: Survey, audience: Audience, moved: [read Spare]) ->
     })
   }
 
-  lines.add("Set aside {moved.sum(spare => spare.file_count()).with_noun("file", "files")}.\n")
+  count = moved.sum(spare => spare.file_count())
+  lines.add(total_line(if is_dry_run { "Would set aside" } else { "Set aside" }, count))
   if colleagues.worklists(found, audience).any(list => not list.items.is_empty()) {
     lines.add("Some copies still need attention.\n")
   }
@@ -44,10 +50,12 @@ pub fn set_aside_text(found: Survey, audience: Audience, moved: [read Spare]) ->
   lines
 }
 
-pub fn put_back_text(files: [Text]) -> Text {
+pub fn put_back_text(files: [Text], is_dry_run: Bool) -> Text {
   lines = files.sorted_by(path => system.raw_name_bytes(path)).map(path => "  {shown(path)}\n")
-  lines.join("") + "Put back {files.size.with_noun("file", "files")}.\n"
+  lines.join("") + total_line(if is_dry_run { "Would put back" } else { "Put back" }, files.size)
 }
+
+fn total_line(action: Str, count: Int) -> Text { "{action} {count.with_noun("file", "files")}.\n" }
 
 pub fn failures(action: Str, stuck: [Stuck]) -> List<Text> {
   stuck.map(each => {

@@ -2,6 +2,7 @@
 import io
 import ./disk { OwnRenames }
 import ./families { folder_and_name }
+import ./foresight { Side }
 import ./moves { Obstacle, Stuck }
 import ./spares { Spare, SpareCopy, WholeFolder }
 import ./survey { Member }
@@ -14,9 +15,24 @@ pub fn carry_out(shared: Path, dir: Path, chosen: [Spare]) -> Progress {
   if not io.exists(dir) { io.make_private_folders(dir) }
 
   aside = io.Folder.open_to_edit(dir)
-  var progress = Progress {}, renames = OwnRenames.new()
+  var renames = OwnRenames.new()
+  try_each(chosen, spare => set_aside(spare, top, aside, edit renames))
+}
+
+// What `carry_out` would do now.
+pub fn preview(shared: Path, dir: Path, chosen: [Spare]) -> Progress {
+  from = Side.new(shared)
+  into: Side? = if io.exists(dir) { Side.new(dir) } else { none }
+  try_each(chosen, spare => {
+    confirm(spare, from.top, from.top, OwnRenames.new())
+    foresight.check_move(from, into, spare.path()) catch e { fail Obstacle.new(spare.path(), e) }
+  })
+}
+
+fn try_each(chosen: [Spare], attempt: fn(Spare) fails Obstacle) -> Progress {
+  var progress = Progress {}
   for spare in chosen {
-    set_aside(spare, top, aside, edit renames) catch obstacle {
+    attempt(spare) catch obstacle {
       progress.stuck.push(Stuck { path: spare.listed_path(), obstacle })
       continue
     }
