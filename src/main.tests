@@ -357,16 +357,21 @@ fn plant_and_judge(top: Str, team: Team) -> Model {
 type Depth = Int where 1 <= it <= 3
 
 // `lock` picks a file, and then the file itself or a folder on its path.
-test "both reports on a generated folder are the model's, for any reader" (
-  planted: Folders,
-  lock: (u8, Depth)?,
-  request: Request,
-) with scenarios {
+fn team_with_lock(planted: Folders, lock: (u8, Depth)?) -> Team {
   var team = Team.new(planted, 0)
   if lock is some((choice, depth)) and not team.files.is_empty() {
     team.locked = team.files[Int(choice) % team.files.size].place.cut_to(depth).path(team.day)
   }
 
+  team
+}
+
+test "both reports on a generated folder are the model's, for any reader" (
+  planted: Folders,
+  lock: (u8, Depth)?,
+  request: Request,
+) with scenarios {
+  team = team_with_lock(planted, lock)
   with_files([], () => {
     expected = plant_and_judge("team", team)
     lists = run_command("team --tool dropbox {request.options()}")
@@ -587,6 +592,7 @@ fn tree(top: Path) -> Map<Text, Text> {
   var found = Map<Text, Text>()
   if not io.exists(top) { return found }
 
+  denied = main_host().edit_disk(disk => replace(edit disk.denied, []))
   folder = io.Folder.open_to_read(top)
   for entry in folder.walk("", _ => true, on_failure: (path, e) => found["{path}/?"] = "{e}") {
     mode = file_details.metadata_in(folder, entry.name)?.mode else panic("it was just listed")
@@ -597,7 +603,14 @@ fn tree(top: Path) -> Map<Text, Text> {
     }
   }
 
+  main_host().edit_disk(disk => disk.denied = denied)
   found
+}
+
+// The files in all of `tops`, in order. One that's in two of them is there twice.
+fn files_in(tops: [Path]) -> List<(Text, Text)> {
+  entries = tops.flat_map(top => tree(top).map((path, state) => (path, state)))
+  entries.filter(entry => not entry.0.ends_with("/")).sorted()
 }
 
 // A dry run comes first. It has to change nothing, and say what the real one then does.
@@ -783,5 +796,30 @@ test "a folder that can't be made is refused, even in a dry run" with scenarios 
     io.make_folders("locked")
     file_details.chmod("locked", 0o500)
     expect rehearse_and_run("{dropbox_team} --set-aside locked/new/spare").exit_code == 2
+  })
+}
+
+test "a generated folder's spares are the model's, lose no work, and all come back" (
+  planted: Folders,
+  lock: (u8, Depth)?,
+  request: Request,
+) with scenarios {
+  team = team_with_lock(planted, lock)
+  with_files([], () => {
+    expected = plant_and_judge("team", team)
+    (before, all_files) = (tree("team"), files_in(["team"]))
+    outcome = rehearse_and_run("{dropbox_team} --set-aside spare {request.options()}")
+    expect outcome.stdout.lower_ascii() == expected.set_aside_report(request)
+    expect outcome.exit_code == expected.exit_code(request) and outcome.stderr == expected.stderr()
+
+    moved = expected.set_aside_files(request).map(place => place.path(team.day))
+    expect files_in(["spare"]).map(file => file.0) == moved
+    expect files_in(["team", "spare"]) == all_files
+    team.check_no_work_is_lost(tree("team").keys())
+
+    total = "Put back {moved.size.with_noun("file", "files")}.\n"
+    expect rehearse_and_run("{dropbox_team} --put-back spare")
+      == CommandResult { stdout: moved.map(path => "  {path}\n").join("") + total }
+    expect tree("team") == before and tree("spare").is_empty()
   })
 }

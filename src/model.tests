@@ -343,3 +343,45 @@ fn Model.warning(self, keepers: [Place]) -> Text {
   if count == 0 { return "" }
   "    also holds the work of {count.with_noun("other copy", "other copies")}\n"
 }
+
+fn Model.goes_whole(self, folder: Place, request: Request) -> Bool {
+  folder.is_marked()
+    and request.shows(folder)
+    and @folder_remark(folder).starts_with("holds nothing new")
+}
+
+fn Model.is_in_whole(self, place: Place, request: Request) -> Bool {
+  place.folders().any(folder => @goes_whole(folder, request))
+}
+
+pub fn Model.set_aside_files(self, request: Request) -> List<Place> {
+  @team.seen_files()
+    .map(file => file.place)
+    .filter(place => @is_in_whole(place, request) or (request.shows(place) and not @is_kept(place)))
+}
+
+// What --set-aside prints, in lower case as the lists are.
+pub fn Model.set_aside_report(self, request: Request) -> Text {
+  files = @set_aside_files(request)
+  alone = files.filter(place => not @is_in_whole(place, request))
+  wholes = @team.seen_folders()
+    .filter(folder => @goes_whole(folder, request) and not @is_in_whole(folder, request))
+  entries = alone.map(place => "  {@team.path(place)}\n    {@remark(place)}\n")
+    + wholes.map(folder => "  {@team.path(folder)}/\n    {@folder_remark(folder)}\n")
+
+  lists = @lists(request)
+  notice = if lists.starts_with("no conflict copy names") { "{lists.cut('\n').0}\n\n" } else { "" }
+  total = "Set aside {files.size.with_noun("file", "files")}.\n"
+  reminder = if lists.contains("\n  ") { "Some copies still need attention.\n" } else { "" }
+  (notice + entries.sorted().join("") + total + reminder).lower_ascii()
+}
+
+// Each file's work is in one of its own family that's among `remaining`.
+pub fn Team.check_no_work_is_lost(self, remaining: [Text]) {
+  survivors = @files.filter(file => remaining.has(@path(file.place)))
+  for file in @files {
+    expect survivors.any(
+      other => other.place.original() == file.place.original() and other.body.has_work_of(file.body)
+    )
+  }
+}
