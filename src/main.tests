@@ -823,3 +823,176 @@ test "a generated folder's spares are the model's, lose no work, and all come ba
     expect tree("team") == before and tree("spare").is_empty()
   })
 }
+
+// A file that goes alone, one in a folder that stays, and a folder that goes whole.
+const three_spares: [(Str, [u8])] = [
+  ("team/a", "1\n"),
+  ("team/a (Ann 1)", "1\n"),
+  ("team/d/b", "1\n2\n"),
+  ("team/d/b (Bo 1)", "2\n"),
+  ("team/d (Ann 1)/b", "1\n"),
+  ("team/d (Ann 1)/b (Bo 1)", "2\n"),
+]
+
+const set_aside_team = `team --pattern '{name} ({who} {number}){ext}' --set-aside spare`
+const put_back_team = `team --pattern '{name} ({who} {number}){ext}' --put-back spare`
+
+// Runs `command` once for each of its file operations, and `interrupt` just before that operation.
+// Each run starts from `three_spares` and `prepare`, and ends with `check`.
+fn at_each_operation<T: Owned>(
+  command: Str,
+  prepare: fn(),
+  interrupt: concurrent fn(Int) -> T,
+  check: fn(CommandResult, T),
+) {
+  var operation = 1
+  loop {
+    for top in ["team", "spare", "other"] { io.Folder.open_to_edit(".").remove_tree(top) }
+    for (path, bytes) in three_spares { write_file(path, bytes) }
+    prepare()
+    (outcome, interruption) =
+      sim.pause_at_file_operation(operation, 1m, () => run_command(command), interrupt)
+    check(outcome, interruption else break)
+    operation += 1
+  }
+
+  expect operation > 50
+}
+
+fn contents_in(tops: [Path]) -> List<(Text, Text)> {
+  files_in(tops).map(((path, state)) => (path, "{state.cut_last(' ').1 else ""}"))
+}
+
+fn planted_contents() -> List<(Text, Text)> {
+  three_spares.map(((path, bytes)) => ("{path.trim_prefix("team/")}", bytes.utf8_lossy())).sorted()
+}
+
+test "wherever a command is killed, no file is lost, and all can be put back" with scenarios {
+  command = each(set_aside_team, put_back_team)
+  with_files(
+    [],
+    () => at_each_operation(
+      command,
+      () => if command == put_back_team { expect run_command(set_aside_team).exit_code == 0 },
+      caller => sim.kill(caller),
+      (_, _) => {
+        expect contents_in(["team", "spare"]) == planted_contents()
+        expect io.exists("team/a") and io.exists("team/d/b")
+        if io.exists("spare") { expect run_command(put_back_team).exit_code == 0 }
+        expect contents_in(["team"]) == planted_contents()
+      },
+    ),
+  )
+}
+
+test "a failing disk loses no file, and its failure isn't hidden" with scenarios {
+  command = each(set_aside_team, put_back_team)
+  with_files(three_spares, () => {
+    before = files_in(["team"])
+    if command == put_back_team { expect run_command(set_aside_team).exit_code == 0 }
+
+    outcome = simulate(except: [:power_loss], () => run_command(command))
+    expect files_in(["team", "spare"]) == before
+    if outcome.exit_code == 0 { expect outcome.stdout.ends_with(" 4 files.\n") }
+  })
+}
+
+// A rename changes two folders, and a disk may keep just the new name, so a file may be in both.
+test "a power cut loses no file" with scenarios {
+  command = each(set_aside_team, put_back_team)
+  with_files(three_spares, () => {
+    before = files_in(["team"])
+    if command == put_back_team { expect run_command(set_aside_team).exit_code == 0 }
+
+    _ = simulate(() => run_command(command))
+    expect Set.of(files_in(["team", "spare"])) == Set.of(before)
+  })
+}
+
+test "work that's saved at any moment of setting aside is in the shared folder after it"
+    with scenarios {
+  path = each("team/a (Ann 1)", "team/d (Ann 1)/b", "team/d (Ann 1)/new")
+  with_files(
+    [],
+    () => at_each_operation(
+      set_aside_team,
+      () => {},
+      _ => write_file(path, "new work\n"),
+      (outcome, _) => {
+        expect scenarios.read_file(path) == "new work\n"
+        expect not contents_in(["spare"]).any(file => file.1 == "new work\n")
+        expect (outcome.exit_code == 3) == not outcome.stderr.is_empty()
+      },
+    ),
+  )
+}
+
+test "a copy stays if its keeper loses its work at any moment before the move" with scenarios {
+  (keeper, spare) = each(("a", "a (Ann 1)"), ("d/b", "d (Ann 1)/b"))
+  with_files(
+    [],
+    () => at_each_operation(
+      set_aside_team,
+      () => {},
+      _ => {
+        write_file("team/{keeper}", "something else\n")
+        tree("team").has(spare)
+      },
+      (outcome, was_there) => if was_there {
+        expect tree("team").has(spare) and outcome.exit_code is 1 | 3
+      },
+    ),
+  )
+}
+
+test "two commands at the same time lose no file, and take no keeper" with scenarios {
+  second = "{survey_team} {each("--set-aside other", "--set-aside spare", "--put-back spare")}"
+  with_files(
+    [],
+    () => at_each_operation(
+      set_aside_team,
+      () => {},
+      _ => run_command(second),
+      (_, _) => {
+        expect contents_in(["team", "spare", "other"]) == planted_contents()
+        expect io.exists("team/a") and io.exists("team/d/b")
+      },
+    ),
+  )
+}
+
+test "a copy that stays is named with the file that changed" with scenarios {
+  var complaints = Set<Text>()
+  with_files(
+    [],
+    () => at_each_operation(
+      set_aside_team,
+      () => {},
+      _ => write_file("team/a", "something else\n"),
+      (outcome, _) => _ = complaints.add(outcome.stderr),
+    ),
+  )
+  expect complaints.has(
+    "conflicts: couldn't set aside a (Ann 1): a: it has changed since it was read\n"
+  )
+}
+
+test "a changed copy that can't be brought back isn't lost, and its owner is told" with scenarios {
+  var complaints = Set<Text>()
+  with_files(
+    [],
+    () => at_each_operation(
+      set_aside_team,
+      () => {},
+      _ => if io.exists("spare/a (Ann 1)") {
+        write_file("spare/a (Ann 1)", "through an old handle\n")
+        write_file("team/a (Ann 1)", "new work\n")
+      },
+      (outcome, _) => {
+        _ = complaints.add(outcome.stderr)
+        expect io.exists("spare/a (Ann 1)")
+      },
+    ),
+  )
+  expect complaints.any(text => text.contains("a (Ann 1): it moved, but may hold new work"))
+}

@@ -25,7 +25,7 @@ pub fn move(from: io.Folder, into: io.Folder, path: Str) {
       into.make_folders(folder, mode: (disk.metadata(from, folder).mode & 0o777) | 0o700)
     }
 
-    // A power cut can only undo the rename, so it needn't wait for the disk.
+    // The folder is on the disk by now, so a power cut can undo this, but can't lose the file.
     from.rename_new(path, path, durable: false, into: into)
   } catch e {
     for folder in missing {
