@@ -32,3 +32,20 @@ code=0
 "$PROGRAM" team --tool dropbox > out || code=$?
 diff expected out
 [ "$code" = 1 ]
+
+# The notes go one by one, since their folder stays, and a second copy of them goes whole.
+mkdir "team/work (Bo's conflicted copy 2027-01-02)"
+cp -r "$original/notes" "team/work (Bo's conflicted copy 2027-01-02)"
+details() { find team -type d -print -o -printf '%p %m %i %s %T@\n' | sort; }
+details > before
+
+code=0
+"$PROGRAM" team --tool dropbox --set-aside spare > out || code=$?
+[ "$code" = 1 ]
+grep -qx 'Set aside 40,001 files.' out
+grep -qx '    holds nothing new: 20000 identical, 0 covered, 0 kept' out
+
+"$PROGRAM" team --tool dropbox --put-back spare > out
+grep -qx 'Put back 40,001 files.' out
+details | cmp before -
+rmdir spare

@@ -60,6 +60,44 @@ survey 1 odd
 diff expected out
 snapshot odd | cmp before -
 
+# Setting aside moves links as links, and putting back restores every detail.
+move() { code=$1; shift; expect_exit "$code" "$PROGRAM" --pattern '{name}~{who}' "$@"; }
+details() { find "$1" -type d -printf '%p %m\n' -o -printf '%p %m %i %s %T@ %l\n' | sort; }
+cp -a odd mixed
+cp mixed/plan mixed/plan~Di  # Its keeper is a hard link of plan~Bo, which moves first.
+mkdir -p mixed/d mixed/d~Ann/empty
+chmod 750 mixed/d~Ann
+chmod 604 mixed/plan~Ann
+touch -d 2001-02-03 mixed/plan~Ann
+details mixed > before
+snapshot mixed > untouched
+move 1 mixed --set-aside new/spare --dry-run
+sed 's/^Would set/Set/' out > rehearsed
+snapshot mixed | cmp untouched -
+[ ! -e new ]
+
+move 1 mixed --set-aside new/spare
+diff rehearsed out
+expect_text out 'Set aside 5 files.'
+[ "$(stat -c %a new/spare)" = 700 ]
+[ -L new/spare/escape~Ann ]
+[ -d new/spare/d~Ann/empty ]
+move 0 mixed --put-back new/spare
+expect_text out 'Put back 5 files.'
+details mixed | cmp before -
+rmdir new/spare
+
+# DIR is refused by where it leads. /dev has a file system of its own.
+ln -s mixed/d inside
+ln -s mixed/missing dangling
+for dir in inside inside/new/spare inside/.. dangling missing/../mixed/spare /dev/shm/missing/spare; do
+  move 2 mixed --set-aside "$dir"
+  move 2 mixed --set-aside "$dir" --dry-run
+  move 2 mixed --put-back "$dir"
+done
+details mixed | cmp before -
+[ ! -e missing ]
+
 # The shared folder itself may be reached through a link.
 ln -s odd shortcut
 survey 1 shortcut
@@ -72,6 +110,8 @@ exec 3> busy/plan~Ann
 printf 'a\n' >&3
 survey 3 busy
 expect_text err "couldn't read plan~Ann"
+move 3 busy --set-aside spare
+expect_text out 'Set aside 0 files.'
 exec 3>&-
 survey 0 busy
 
@@ -80,9 +120,17 @@ half=$(printf '%0200d/' $(seq 15))
 mkdir -p "deep/$half" "lower/$half"
 printf 'a\n' > "lower/${half}plan"
 printf 'a\nb\n' > "lower/${half}plan~Ann"
+printf 'a\n' > "lower/${half}plan~Bo"
 mv lower "deep/$half"
 survey 1 deep
 expect_text out 'and 1 more line'
+move 1 deep --set-aside spare --dry-run
+expect_text out 'Would set aside 1 file.'
+move 1 deep --set-aside spare
+expect_text out 'Set aside 1 file.'
+move 0 deep --put-back spare
+expect_text out 'Put back 1 file.'
+rmdir spare
 rm -r deep
 
 expect_exit 2 sh -c '"$PROGRAM" busy --tool dropbox > /dev/full'
