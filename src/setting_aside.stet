@@ -44,6 +44,13 @@ fn try_each(chosen: [Spare], attempt: fn(Spare) fails Obstacle) -> Progress {
 }
 
 fn set_aside(spare: Spare, top: io.Folder, aside: io.Folder, edit renames: OwnRenames) {
+  // **Nothing moves unchecked,** and it only counts as set aside if it passes again afterward.
+  claim before moves.move { confirm returned _ }
+  claim if succeeds { moves.move returned _ }
+  claim if succeeds {
+    after moves.move returned _ { confirm returned _ }
+  }
+
   path = spare.path()
   confirm(spare, top, top, renames)
   moves.move(top, aside, path) catch e { fail Obstacle.new(path, e) }

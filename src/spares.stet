@@ -54,20 +54,39 @@ spec fn may_go(found: Survey, audience: Audience, spare: Spare) -> Bool {
   }
 }
 
+spec fn takes(spare: Spare, member: Member) -> Bool {
+  match spare {
+    :file(each) => each.member == member
+    :folder(whole) => is_inside(member.path, whole.summary.path)
+  }
+}
+
 // Returns what's to go, in byte order of path.
 pub fn choose(found: Survey, audience: Audience) -> List<Spare> {
   // **Only what's spare goes.** A file is identical or covered, and is paired with its own keeper.
   // A folder was all seen, and has nothing in it that's kept.
   claim every spare in result { may_go(found, audience, spare) }
 
+  // **No work goes.** An original, or a copy that needs a person, is never taken along.
+  claim every member in members_of(found.families) {
+    if member.finding is :original | :needs_attention(_) {
+      every spare in result { not takes(spare, member) }
+    }
+  }
+
   summaries = folders.summarize(found)
   var chosen = List<Spare>(), wholes = Map<Text, WholeFolder>()
   for folder in found.copied_folders {
+    invariant every _, whole in wholes { may_go(found, audience, :folder(whole)) }
+
     summary = whole_folder_around("{folder.path}/", summaries, audience) else continue
     wholes.get_or_insert(summary.path, WholeFolder { summary }).folders.push(folder.path)
   }
 
   for spare in spare_copies(found) {
+    invariant every _, whole in wholes { may_go(found, audience, :folder(whole)) }
+    invariant every each in chosen { may_go(found, audience, each) }
+
     if whole_folder_around(spare.member.path, summaries, audience) is some(summary) {
       wholes.get_or_insert(summary.path, WholeFolder { summary }).copies.push(spare)
     } else if audience.is_concerned_by(spare.member.lineage) {
@@ -97,6 +116,13 @@ fn spare_copies(found: Survey) -> List<SpareCopy> {
 
 // The outermost of the audience's duplicated folders around `path` that hold nothing new.
 fn whole_folder_around(path: Str, summaries: Summaries, audience: Audience) -> read Summary? {
+  claim if result is some(folder) {
+    summaries.by_path.get(folder.path) == folder
+      and folder.is_duplicate()
+      and folder.is_covered()
+      and audience.is_concerned_by(folder.lineage)
+  }
+
   for at, byte in path.bytes {
     if byte != '/' { continue }
 
