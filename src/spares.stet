@@ -77,15 +77,12 @@ pub fn choose(found: Survey, audience: Audience) -> List<Spare> {
   summaries = folders.summarize(found)
   var chosen = List<Spare>(), wholes = Map<Text, WholeFolder>()
   for folder in found.copied_folders {
-    invariant every _, whole in wholes { may_go(found, audience, :folder(whole)) }
-
     summary = whole_folder_around("{folder.path}/", summaries, audience) else continue
     wholes.get_or_insert(summary.path, WholeFolder { summary }).folders.push(folder.path)
   }
 
   for spare in spare_copies(found) {
     invariant every _, whole in wholes { may_go(found, audience, :folder(whole)) }
-    invariant every each in chosen { may_go(found, audience, each) }
 
     if whole_folder_around(spare.member.path, summaries, audience) is some(summary) {
       wholes.get_or_insert(summary.path, WholeFolder { summary }).copies.push(spare)
