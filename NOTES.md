@@ -48,7 +48,7 @@
 - What's set aside is checked again in DIR, and goes straight back if it or its keeper has just changed. If it can't go back, it stays in DIR, and standard error says so.
 - An empty duplicated folder holds no work, so it goes even if its original has gone since the survey.
 - Entries are in the order of their paths' raw bytes, and a folder's path ends with its slash, as in the lists. A blank line follows the notice of an unknown name, as in a survey.
-- Missing folders above DIR are made too, open only to their owner. DIR is refused if it isn't a folder, can't be made, is a link that leads nowhere, or is on another mount of the same file system.
+- Missing folders above DIR are made too, open only to their owner. DIR is refused if it isn't a folder, can't be made, is a link that leads nowhere, is reached through a link in the shared folder, or is on another mount of the same file system.
 - A folder that's made on a file's path gets the permissions of the folder that the file came from, less the umask, and its owner can always use it. So setting aside shows a private folder's copies to nobody new.
 - `--put-back` leaves out the tool's store of old files at the top of DIR, as a survey does. It leaves what it can't list in DIR, and the exit code is then 3.
 - If a file or a link has taken a duplicated folder's name, all of that folder stays in DIR, and just the folder is named.

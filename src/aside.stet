@@ -12,24 +12,32 @@ pub table Refusal   | message: Str {
 }
 
 pub fn check_for_setting_aside(dir: Setting, shared: Path) {
-  check_apart("{dir}", shared)
+  check_apart(dir, shared)
   if is_there("{dir}") {
     check_same_mount("{dir}", shared)
     if not io.list_names("{dir}").is_empty() { fail Refusal.not_empty }
   } else {
-    above = nearest_existing(dir)
+    above = existing_parts(dir).last() else panic("the root or the working folder comes first")
     check_same_mount(above, shared)
     foresight.check_writable(above)
   }
 }
 
-pub fn check_for_putting_back(dir: Path, shared: Path) {
+pub fn check_for_putting_back(dir: Setting, shared: Path) {
   check_apart(dir, shared)
-  check_same_mount(dir, shared)
+  check_same_mount("{dir}", shared)
 }
 
-fn check_apart(dir: Path, shared: Path) {
-  if io.is_within(dir, shared) or io.is_within(shared, dir) { fail Refusal.overlaps }
+fn check_apart(dir: Setting, shared: Path) {
+  if io.is_within("{dir}", shared) or io.is_within(shared, "{dir}") { fail Refusal.overlaps }
+
+  // A link in the shared folder counts as inside it, since any colleague can choose where it leads.
+  parts = existing_parts(dir)
+  for at in 1..parts.size {
+    if io.stat_no_follow(parts[at])?.kind == :link and io.is_within(parts[at - 1], shared) {
+      fail Refusal.overlaps
+    }
+  }
 }
 
 // A rename can't leave its mount, even for another of the same disk. This also refuses the shared
@@ -52,16 +60,17 @@ fn mount_of(path: Path) -> (Int, Int?) {
 // A link that leads nowhere is there, so nothing is made through it.
 fn is_there(path: Path) -> Bool { io.stat_no_follow(path) is not none }
 
-// The part of the path that comes before its first missing name.
-fn nearest_existing(dir: Setting) -> Path {
-  var nearest: Path = if dir.starts_with("/") { "/" } else { "." }
+// Where the path starts, and then the path as far as each name before the first missing one.
+fn existing_parts(dir: Setting) -> List<Path> {
+  var part: Path = if dir.starts_with("/") { "/" } else { "." }
+  var parts: List<Path> = [part]
   for name in dir.split_settings("/") {
     if name.is_empty() { continue }
 
-    below: Path = "{nearest}/{name}"
-    if not is_there(below) { break }
-    nearest = below
+    part = "{part}/{name}"
+    if not is_there(part) { break }
+    parts.push(part)
   }
 
-  nearest
+  parts
 }

@@ -37,7 +37,7 @@ test "the shared folder, and what's in it or around it, are refused under any sp
   )
   shared: Path = each("home/team", "shortcut/")
   expect check_for_setting_aside(dir, shared) fails Refusal.overlaps
-  expect check_for_putting_back("{dir}", shared) fails Refusal.overlaps
+  expect check_for_putting_back(dir, shared) fails Refusal.overlaps
 }
 
 test "another file system is refused, however much of the path is missing" {
@@ -61,6 +61,15 @@ test "a path that can't be a folder is refused" {
   dir: Setting =
     each("full/.hidden", "full/.hidden/a", "dangling", "dangling/a", "new/../shortcut/a")
   expect check_for_setting_aside(dir, "home/team") fails io.Error { .. }
-  expect check_for_putting_back("{dir}", "home/team") fails io.Error { .. }
+  expect check_for_putting_back(dir, "home/team") fails io.Error { .. }
   expect check_for_putting_back("new", "home/team") fails io.Error { reason: :missing, .. }
+}
+
+test "a link in the shared folder is refused, even if it leads out" {
+  lay_out()
+  file_details.make_symlink("../../empty", "home/team/out")
+  dir: Setting = each("home/team/out", "shortcut/out/", "home/team/out/new")
+  expect check_for_setting_aside(dir, "home/team") fails Refusal.overlaps
+  expect check_for_putting_back(dir, "home/team") fails Refusal.overlaps
+  check_for_setting_aside("home/team/../../empty", "home/team")
 }

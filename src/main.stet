@@ -98,7 +98,7 @@ fn run(options: Options) -> Outcome {
   }
 
   if options.put_back is some(dir) {
-    aside.check_for_putting_back(dir.path(), shared)
+    aside.check_for_putting_back(dir.setting(), shared)
     planned = putting_back.plan(shared, dir.path(), naming, skipped)
     return put_back(shared, dir.path(), planned, options.dry_run)
   }

@@ -90,7 +90,11 @@ rmdir new/spare
 # DIR is refused by where it leads. /dev has a file system of its own.
 ln -s mixed/d inside
 ln -s mixed/missing dangling
-for dir in inside inside/new/spare inside/.. dangling missing/../mixed/spare /dev/shm/missing/spare; do
+mkdir vacant
+ln -s ../vacant mixed/out
+details mixed > before
+for dir in inside inside/new/spare inside/.. dangling mixed/out missing/../mixed/spare \
+    /dev/shm/missing/spare; do
   move 2 mixed --set-aside "$dir"
   move 2 mixed --set-aside "$dir" --dry-run
   move 2 mixed --put-back "$dir"
