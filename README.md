@@ -1,6 +1,6 @@
 # conflicts
 
-Surveys a synchronized team folder on Linux. It groups conflict copies with their originals, including copies of copies and whole duplicated folders, and gives each colleague a short list of their copies that hold work found nowhere else. It changes nothing.
+Surveys a synchronized team folder on Linux. It groups conflict copies with their originals, including copies of copies and whole duplicated folders, and gives each colleague a short list of their copies that hold work found nowhere else. A survey changes nothing. If you ask, it sets the spare copies aside, and puts them back.
 
 Build it with `stet build`, which writes tmp/main, and put that on your PATH as `conflicts`.
 
@@ -29,10 +29,35 @@ Build it with `stet build`, which writes tmp/main, and put that on your PATH as 
 | `--alias DEVICE=NAME` | Gives the copies of a device or an account to a colleague. It can be repeated. |
 | `--for NAME` | Shows only that colleague's copies, and those that name nobody. |
 | `--families` | Shows what became of every copy and duplicated folder, in place of the lists. |
+| `--set-aside DIR` | Moves each identical or covered copy to the same path in DIR. |
+| `--put-back DIR` | Moves the copies in DIR back. |
+| `--dry-run` | Says what either of those would do, and changes nothing. |
 
-The exit code is 0 if no copy needs attention, 1 if some do, 2 if the survey couldn't be run or printed, and 3 if part of the folder couldn't be read. Standard error says which part.
+The exit code is 0 if no copy needs attention, 1 if some do, 2 if the command was refused or couldn't be run or printed, and 3 if part of the folder couldn't be read or something couldn't be moved. Standard error says which. `--put-back` exits with 0 if all went well, whatever needs attention.
 
 A report describes the files as they were read, so survey again just before you delete anything. A copy whose only edit was to remove lines counts as covered.
+
+## Setting copies aside
+**The synchronizing tool will remove what's set aside from everyone's machine.** The only copies left may be those in your DIR, so keep it until the team is content.
+
+    $ conflicts team --tool dropbox --set-aside spare
+      plan (Ann's conflicted copy 2027-01-02).txt
+        covered by plan (Bo's conflicted copy 2027-01-01).txt
+    Set aside 1 file.
+    Some copies still need attention.
+    $ conflicts team --tool dropbox --put-back spare
+      plan (Ann's conflicted copy 2027-01-02).txt
+    Put back 1 file.
+
+DIR has to be on the same file system as the shared folder, and neither may be inside the other. For `--set-aside` it has to be empty, or missing, and then it's made open only to you. A duplicated folder that holds nothing new goes whole. With `--for`, only what's that colleague's or names nobody goes, but a whole folder takes everyone's copies along.
+
+Give `--put-back` the same tools and patterns. It makes or merges folders as needed, leaves other files in DIR, and removes the folders there that it empties. It doesn't take `--for`, and neither command takes `--families`.
+
+Each move is a rename that replaces nothing, and links move as links. Whatever can't move stays and is named on standard error, and the rest still move. If a command is killed, each file is in the shared folder or in DIR, and `--put-back` brings back those in DIR. After a power cut, or a kill on a disk such as NFS, a file may be in both. A dry run foresees taken names, links, mounts in the path and folders that you can't write to, but not a full or failing disk.
+
+A copy stays if it, or the member that holds its work, has changed or gone since it was read, or is open for writing. A folder stays whole if that's true of any copy in it, or if something has arrived in it. That's checked just before each move, and again just after, when it's moved straight back.
+
+**The instant that can't be guarded** is between the first check and the rename, since Linux can't do both in one step. The second check catches a change in that instant, unless the program is killed first or the change keeps the copy's size and modification time. Such a change is in DIR, and isn't lost. After that nothing is watched, so if a colleague then removes lines from the member that stayed, only DIR has them. Linux only says that a file is open for writing on a local disk, to its owner or root. And on a disk that has neither exclusive renames nor hard links, a file that arrives in the instant before a rename could be replaced.
 
 ## Patterns
 A pattern is fixed text with placeholders. `{name}` is the original's name, less its extension if the pattern ends with `{ext}`. `{who}` is the colleague, `{date}` is like 2027-01-02, `{number}` is digits, and `{any}` is anything or nothing. All that those last three match is taken for a time. These patterns are built in:
@@ -77,7 +102,12 @@ For any copies, folders and unreadable parts that were found:
 - Each item on a list has an entry of its own, or is inside a folder that has one. Such a folder has no part that was found unreadable, and holds only files that lack an original and have no conflict of their own.
 - The survey ends as all clear just when nothing was found unreadable and nothing needs attention among the reader's copies or inside their duplicated folders.
 
-The compiler also checks that the program can only read files, and the runtime confines it to those on its command line.
+For setting aside and putting back:
+- A file is chosen to go only if the survey found it identical or covered, and it's paired with the member that the survey named. A duplicated folder is chosen only if no part of it was found unreadable and nothing in it is kept. No original, and no copy that needs attention, is chosen or is inside a folder that is. That all the spare copies are chosen is only tested.
+- Nothing is set aside until its check has passed, and it only counts as set aside if the check passes again afterward. What that check notices is only tested.
+- A plain survey or a dry run changes nothing. The compiler checks that all of the program but two functions can only read files, and it's proved that those two are called only with `--set-aside` or `--put-back`, and never with `--dry-run`.
+
+The compiler also checks that those two can only make folders, remove empty ones, and rename without replacing. So no code deletes or writes a file. The runtime confines their changes to the shared folder and DIR, and refuses any change through the folders that a survey or a dry run opens. It doesn't confine reading, since the program has to look above a missing DIR to find its file system.
 
 ## What's only tested
 The proofs begin after the disk and the names have been read, and stop before the report is printed. These are only tested:
@@ -86,6 +116,10 @@ The proofs begin after the disk and the names have been read, and stop before th
 - That one copy of a missing folder is kept even if none has a file. The report counts it as a kept file of its own.
 - Passing each step's results to the next, giving a folder of new files just one entry, the report's words and the exit code. On generated folders, both views are compared with a plain model, with `--for`, an alias, copies that name nobody and parts that can't be read.
 - That a file's own times make no difference, and that other times in the names change nothing in a report but those names (see NOTES.md on twins).
+- That putting back undoes setting aside, what both print, and that a dry run prints the same. On generated folders, they're compared with the same model. Refusing an unfit DIR is tried on examples.
+- That no file is lost to a kill, a power cut, a failing disk, a colleague's save or a second command. Those are tried at each file operation of a small folder, on a simulated disk.
 
 ## Size
-On four cores, 300,000 small files take about 4 s and 235 MB, and two 5 GB binaries take 19 s and 13 MB. If any member of a family differs, each different text in it is held in memory once, along with 16 bytes for each line. So three 200 MB versions of a log take 5 s and 1.2 GB. Identical copies add almost nothing: a 42 MB log of 800,000 lines, 30 identical copies and one that differs take 3 s and 114 MB, which is the memory that the original and the differing copy take alone. If memory runs out, there's no report. Each copy is compared with each kept one, so a single family of 3,000 diverging copies takes 30 s.
+On four cores, 300,000 small files take about 4 s and 255 MB, and two 5 GB binaries take 19 s and 13 MB. If any member of a family differs, each different text in it is held in memory once, along with 16 bytes for each line. So three 200 MB versions of a log take 5 s and 1.2 GB. Identical copies add almost nothing: a 42 MB log of 800,000 lines, 30 identical copies and one that differs take 3 s and 114 MB, which is the memory that the original and the differing copy take alone. If memory runs out, there's no report. Each copy is compared with each kept one, so a single family of 3,000 diverging copies takes 30 s.
+
+Setting aside 150,000 of those 300,000 files takes about 18 s, survey included, and putting them back 6 s. That's with 3,000 folders to make, each of which waits for the disk.
