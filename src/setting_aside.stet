@@ -45,10 +45,10 @@ fn try_each(chosen: [Spare], attempt: fn(Spare) fails Obstacle) -> Progress {
 
 fn set_aside(spare: Spare, top: io.Folder, aside: io.Folder, edit renames: OwnRenames) {
   // **Nothing moves unchecked,** and it only counts as set aside if it passes again afterward.
-  claim before moves.move { confirm returned _ }
+  claim before moves.move(_, _, moved) { moved == spare.path() and confirm(spare) returned _ }
   claim if succeeds { moves.move returned _ }
   claim if succeeds {
-    after moves.move returned _ { confirm returned _ }
+    after moves.move returned _ { confirm(spare) returned _ }
   }
 
   path = spare.path()
