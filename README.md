@@ -57,7 +57,9 @@ Each move is a rename that replaces nothing, and links move as links. Whatever c
 
 A copy stays if it, or the member that holds its work, has changed or gone since it was read, or is open for writing. A folder stays whole if that's true of any copy in it, or if something has arrived in it. That's checked just before each move, and again just after, when it's moved straight back.
 
-**The instant that can't be guarded** is between the first check and the rename, since Linux can't do both in one step. The second check catches a change in that instant, unless the program is killed first or the change keeps the copy's size and modification time. Such a change is in DIR, and isn't lost. After that nothing is watched, so if a colleague then removes lines from the member that stayed, only DIR has them. Linux only says that a file is open for writing on a local disk, to its owner or root. And on a disk that has neither exclusive renames nor hard links, a file that arrives in the instant before a rename could be replaced.
+**The instant that can't be guarded** is between the first check and the rename, since Linux can't do both in one step. The second check catches a change in that instant, unless the program is killed first or the change keeps the copy's size and modification time. Such a change is in DIR, and isn't lost. After that nothing is watched, so if a colleague then removes lines from the member that stayed, only DIR has them. Linux only says that a file is open for writing on a local disk, to its owner or root.
+
+Some disks, such as NFS, can't rename without replacing. There a move is a hard link and then a removal, and a save in between those can be lost. If the disk has no hard links either, a file that arrives just before a rename can be replaced.
 
 ## Patterns
 A pattern is fixed text with placeholders. `{name}` is the original's name, less its extension if the pattern ends with `{ext}`. `{who}` is the colleague, `{date}` is like 2027-01-02, `{number}` is digits, and `{any}` is anything or nothing. All that those last three match is taken for a time. These patterns are built in:
