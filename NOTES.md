@@ -1,11 +1,11 @@
 # Notes
 
 ## Open questions
-- **May the program look above DIR?** A missing DIR may have missing folders above it too. To refuse one on another file system without making anything, the program has to look at the nearest folder that exists, which the command line doesn't name. Taken as yes, so the runtime now confines only its changes, and not its reading. If DIR's parent had to exist, reading could be confined again.
+- **May ignored files go along with a whole folder?** An ignored file isn't read, and rule 10 says that nothing unread moves. Taken as no, so `--set-aside` leaves a duplicated folder that has one, less what's spare in it, and that isn't a failure. If they could go, such a folder would go whole, but too wide a NAME would take real work out of the shared folder.
 
 ## Rules that always hold
 1. My text copy is called covered only if all its lines appear, in order, in one copy that's being kept.
-2. A binary file that differs from every kept copy always goes to a person. So does anything that couldn't be read.
+2. A binary file that differs from every kept copy always goes to a person. So does anything that couldn't be read. The exception is a file that `--ignore` matches.
 3. Every family, of files or of folders, keeps at least one member.
 4. Clock times never decide which member is kept, whether they're on a file or in its name. Nor does any digit that `{date}`, `{number}` or `{any}` matches, apart from the lot between true twins.
 5. Every copy that needs attention is on one colleague's list, and I'm not asked about a copy whose work is all in another kept one.
@@ -16,6 +16,8 @@
 10. Setting aside never takes work out of our folder. For each file that moves, a member that stays is identical to it or covers it, and nothing that's kept or unread moves.
 11. Neither command deletes or replaces a file, even if it's killed midway.
 12. Putting back undoes setting aside: the same files and folders, and each file with its bytes, permissions and modification time.
+13. `--ignore` never hides work in a file that it doesn't match.
+14. The program reads only what its command line names.
 
 ## Other rules
 - Work "found nowhere else" is found nowhere else in its family. A copy whose work was pasted into an unrelated file still needs attention.
@@ -28,7 +30,7 @@
 - If a name fits a pattern in several ways, the extension is as short as it can be, and then `{name}` is as long. `{who}` then stops before its first digit, or else as soon after it as it can. So `{who} {any}` splits `Ann Li 2 Jan` rightly, but not `Ann Jan 2` or `Ann Mac2 2 Jan`, which need fixed text that sets the time apart.
 - Colleagues' names are compared without regard to case or how accents are encoded. File names and patterns are compared exactly.
 - An alias of an alias is followed to its end, whatever order they're given in.
-- Of copies that hold the same work, the one with the fewest conflicts in its path is kept, then the first by colleague's name, then the first by its marks without their times, and then the first by its bytes. If the copies are in two folders whose marks differ only in time, the folder with more in it wins, and then a digest of their contents decides. Every machine that has the same files and patterns makes the same choice.
+- Of copies that hold the same work, the one with the fewest conflicts in its path is kept, then the first by colleague's name, then the first by its marks without their times, and then the first by its bytes. If the copies are in two folders whose marks differ only in time, the folder with more in it wins, and then a digest of their contents decides. Every machine that has the same files, patterns and `--ignore` makes the same choice. Ignored files play no part in it.
 - All that `{date}`, `{number}` and `{any}` match is taken for a time, even a counter such as the last number in `2027-01-02 1`.
 - A family without an original still needs a person, even if its only copy is an empty file or folder. A lone copy isn't reported as unreadable, since there's nothing to compare it with.
 - A duplicated folder that holds something from another list takes an entry on its own colleague's list, and counts there as one more copy.
@@ -42,13 +44,14 @@
 - `--tool` leaves out that tool's store of old files at the top of the folder, which is .dropbox.cache or .stversions.
 - With `--tool syncthing`, a file whose name begins with `.syncthing.` or `~syncthing~` and ends with `.tmp` is a download in progress. It has no mark of its own under any pattern, at any depth, but inside a duplicated folder it's surveyed like any other file. A folder with such a name keeps its marks.
 - The device in the built-in Syncthing pattern never has a dot, and a mark with an empty device names nobody. Under any other pattern a colleague may, as in j.smith.
-- A name that's nothing but a conflict's mark isn't a copy.
+- A name that's nothing but a conflict's mark isn't a copy, and only a NAME that's all stars ignores it. A download in progress has no mark, so NAME is compared with all of its name.
+- A duplicated folder is judged without its ignored files, so it can hold nothing new whatever is in them. If it has no other files, it's reported as an empty one is.
 - In a report, a name's control characters and invalid bytes are written as `\xNN`, and a backslash as `\\`.
 - A spare copy that stays because it or its keeper has changed is a failure like any other: it's named on standard error, and the exit code is 3. A change of permissions or owner counts as a change.
 - What's set aside is checked again in DIR, and goes straight back if it or its keeper has just changed. If it can't go back, it stays in DIR, and standard error says so.
 - An empty duplicated folder holds no work, so it goes even if its original has gone since the survey.
 - Entries are in the order of their paths' raw bytes, and a folder's path ends with its slash, as in the lists. A blank line follows the notice of an unknown name, as in a survey.
-- Missing folders above DIR are made too, open only to their owner. DIR is refused if it isn't a folder, can't be made, is a link that leads nowhere, is reached through a link in the shared folder, or is on another mount of the same file system.
+- DIR is refused if its parent is missing, or if it isn't a folder, can't be made, is a link that leads nowhere, is reached through a link in the shared folder, or is on another mount of the same file system.
 - A folder that's made on a file's path gets the permissions of the folder that the file came from, less the umask, and its owner can always use it. So setting aside shows a private folder's copies to nobody new.
 - `--put-back` leaves out the tool's store of old files at the top of DIR, as a survey does. It leaves what it can't list in DIR, and the exit code is then 3.
 - If a file or a link has taken a duplicated folder's name, all of that folder stays in DIR, and just the folder is named.
