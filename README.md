@@ -49,11 +49,11 @@ A report describes the files as they were read, so survey again just before you 
       plan (Ann's conflicted copy 2027-01-02).txt
     Put back 1 file.
 
-DIR has to be on the same file system as the shared folder, and neither may be inside the other. For `--set-aside` it has to be empty, or missing, and then it's made open only to you. A duplicated folder that holds nothing new goes whole. With `--for`, only what's that colleague's or names nobody goes, but a whole folder takes everyone's copies along.
+DIR has to be on the same file system as the shared folder, and neither may be inside the other. For `--set-aside` it has to be empty, or missing, and then it's made open only to you. Its parent has to exist. A duplicated folder that holds nothing new goes whole. With `--for`, only what's that colleague's or names nobody goes, but a whole folder takes everyone's copies along.
 
 Give `--put-back` the same tools and patterns. It makes or merges folders as needed, leaves other files in DIR, and removes the folders there that it empties. It doesn't take `--for`, and neither command takes `--families`.
 
-Each move is a rename that replaces nothing, and links move as links. Whatever can't move stays and is named on standard error, and the rest still move. If a command is killed, each file is in the shared folder or in DIR, and `--put-back` brings back those in DIR. After a power cut, or a kill on a disk such as NFS, a file may be in both. A dry run foresees taken names, links, mounts in the path and folders that you can't write to, but not a full or failing disk.
+Each move is a rename that replaces nothing, and links move as links. Whatever can't move stays and is named on standard error, and the rest still move. If a command is killed, each file is in the shared folder or in DIR, and `--put-back` brings back those in DIR. After a power cut, or a kill on a disk such as NFS, a file may be in both. A dry run foresees taken names, links, mounts in the path and folders that you can't write to, but not a full or failing disk. It judges whether a missing DIR can be made by its parent's mode, and can't see an access control list there.
 
 A copy stays if it, or the member that holds its work, has changed or gone since it was read, or is open for writing. A folder stays whole if that's true of any copy in it, or if something has arrived in it. That's checked just before each move, and again just after, when it's moved straight back.
 
@@ -109,7 +109,7 @@ For setting aside and putting back:
 - Nothing is set aside until its check has passed, and it only counts as set aside if the check passes again afterward. What that check notices is only tested.
 - A plain survey or a dry run changes nothing. The compiler checks that all of the program but two functions can only read files, and it's proved that those two are called only with `--set-aside` or `--put-back`, and never with `--dry-run`.
 
-The compiler also checks that those two can only make folders, remove empty ones, and rename without replacing. So no code deletes or writes a file. The runtime confines their changes to the shared folder and DIR, and refuses any change through the folders that a survey or a dry run opens. It doesn't confine reading, since the program has to look above a missing DIR to find its file system.
+The compiler also checks that those two can only make folders, remove empty ones, and rename without replacing. So no code deletes or writes a file. The runtime confines all reading and all changes to the shared folder and DIR, and refuses any change through the folders that a survey or a dry run opens. Of a missing DIR's parent, the program sees only such details as its file system and mode.
 
 ## What's only tested
 The proofs begin after the disk and the names have been read, and stop before the report is printed. These are only tested:

@@ -2,7 +2,7 @@ stet 55 sha384:26ddffcae810c9e652173bd82c143449b901fbec22662ef3d37be99e9c436ea6b
 
 // All that this program may access. If its code needs more, stet check says what to add.
 limits src/main.stet
-  // To see which file system a missing DIR would be on, it looks at the folders above it.
-  may read anything
+  // src/aside.stet relies on these to refuse a DIR that's reached through a link in the shared folder.
+  may read $1, $--set-aside, $--put-back
   may edit $1, $--set-aside, $--put-back
   only src/moves, src/putting_back, src/setting_aside may use files except files.read

@@ -15,16 +15,16 @@ fn lay_out() {
 
 test "an empty or missing folder will do for setting aside" {
   lay_out()
-  dir: Setting = each("empty", "new", "new/", "./new/./a//b", "home/team2", "shortcut/../new")
-  check_for_setting_aside(dir, "home/team")
-  check_for_setting_aside("/here/new/a", "home/team")
+  dir: Setting = each("empty", "new", "new/", "./empty/.//b", "home/team2", "shortcut/../new")
+  check_for_setting_aside("{dir}", "home/team")
+  check_for_setting_aside("/here/empty/a", "home/team")
   expect check_for_setting_aside("full", "home/team") fails Refusal.not_empty
   check_for_putting_back("full", "home/team")
 }
 
 test "the shared folder, and what's in it or around it, are refused under any spelling" {
   lay_out()
-  dir: Setting = each(
+  dir: Path = each(
     "home/team",
     "shortcut",
     "empty/../home/team/.",
@@ -40,9 +40,9 @@ test "the shared folder, and what's in it or around it, are refused under any sp
   expect check_for_putting_back(dir, shared) fails Refusal.overlaps
 }
 
-test "another file system is refused, however much of the path is missing" {
+test "another file system is refused, even for a missing folder" {
   lay_out()
-  dir: Setting = each("/tmp/empty", "/tmp/new", "/tmp/new/a/b", "far/new/a")
+  dir: Path = each("/tmp/empty", "/tmp/new", "far/new")
   expect check_for_setting_aside(dir, "home/team") fails Refusal.other_file_system
   expect check_for_putting_back("far/empty", "home/team") fails Refusal.other_file_system
 }
@@ -58,18 +58,16 @@ test "another mount of the same disk is refused" {
 
 test "a path that can't be a folder is refused" {
   lay_out()
-  dir: Setting =
-    each("full/.hidden", "full/.hidden/a", "dangling", "dangling/a", "new/../shortcut/a")
+  dir: Path = each("full/.hidden", "full/.hidden/a", "dangling", "new/../shortcut/a")
   expect check_for_setting_aside(dir, "home/team") fails io.Error { .. }
   expect check_for_putting_back(dir, "home/team") fails io.Error { .. }
   expect check_for_putting_back("new", "home/team") fails io.Error { reason: :missing, .. }
 }
 
-test "a link in the shared folder is refused, even if it leads out" {
+test "a folder whose parent is missing is refused" {
   lay_out()
-  file_details.make_symlink("../../empty", "home/team/out")
-  dir: Setting = each("home/team/out", "shortcut/out/", "home/team/out/new")
-  expect check_for_setting_aside(dir, "home/team") fails Refusal.overlaps
-  expect check_for_putting_back(dir, "home/team") fails Refusal.overlaps
-  check_for_setting_aside("home/team/../../empty", "home/team")
+  dir: Setting =
+    each("new/a", "./new/./a//b", "/here/new/a", "/tmp/new/a/b", "far/new/a", "dangling/a")
+  expect check_for_setting_aside("{dir}", "home/team") fails Refusal.no_parent
+  expect check_for_putting_back("{dir}", "home/team") fails io.Error { reason: :missing, .. }
 }

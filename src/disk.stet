@@ -4,8 +4,8 @@ import file_details
 import file_trees
 import io
 import sha256
-import system { FileTime }
-import unix { Metadata }
+import system { FileTime, OpenFile }
+import unix { FileInfo, Metadata }
 import ./contents { Content, has_control_bytes }
 
 // Something that the survey couldn't see.
@@ -200,4 +200,13 @@ pub fn Stamp.confirm(self, top: io.Folder, path: Str) {
 
 pub fn metadata(top: io.Folder, path: Str) -> Metadata {
   file_details.metadata_in(top, path) else fail top.error(path, :missing)
+}
+
+// The limits needn't list the parent, since this only gives its metadata, and not what else it
+// holds.
+pub fn open_parent(path: Path) -> OpenFile {
+  match FileInfo.open_parent(path, :read) {
+    :ok(parent) => parent
+    :failed(reason) => fail io.error(path, reason)
+  }
 }

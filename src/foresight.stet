@@ -1,7 +1,7 @@
 // Works out whether a move would fail, for a dry run. A real one leaves that to the kernel.
 import file_details
 import io
-import unix { FileInfo }
+import unix { FileInfo, Metadata, Process }
 import ./disk
 import ./families { folder_and_name }
 import ./moves
@@ -22,7 +22,26 @@ pub fn check_move(from: Side, into: read Side?, path: Str) {
   if disk.metadata(from.top, path).kind == :folder { from.check_writable(path) }
 }
 
-pub fn check_writable(folder: Path) {
+// Fails as making `dir` would, on the mount of `shared`. The kernel can't be asked about its
+// parent, which is outside the limits, so this goes by the parent's mode.
+pub fn check_making(dir: Path, shared: Path) {
+  if FileInfo.check_access(shared, :write) is :failed(:read_only) { fail io.error(dir, :read_only) }
+  if not mode_allows_writing(file_details.metadata_of(disk.open_parent(dir))) {
+    fail io.error(dir, :denied)
+  }
+}
+
+fn mode_allows_writing(folder: Metadata) -> Bool {
+  user = Process.user()
+  if user == 0 { return true }
+
+  is_in_group = folder.group == Process.group()
+    or (Process.groups() is :ok(groups) and groups.has(folder.group))
+  write_bit = if folder.user == user { 0o200 } else if is_in_group { 0o020 } else { 0o002 }
+  (folder.mode & write_bit) != 0
+}
+
+fn check_writable(folder: Path) {
   // Any other failure, as for a very long path, says nothing about the folder.
   if FileInfo.check_access(folder, :write) is :failed(reason) and reason is :denied | :read_only {
     fail io.error(folder, reason)

@@ -92,13 +92,13 @@ fn run(options: Options) -> Outcome {
   audience = Audience { aliases: parse_aliases(options.aliases), reader: options.reader }
   shared = options.folder.path()
   if options.set_aside is some(dir) {
-    aside.check_for_setting_aside(dir.setting(), shared)
+    aside.check_for_setting_aside(dir.path(), shared)
     found = survey.run(shared, naming, skipped)
     return set_aside(shared, dir.path(), found, audience, options.dry_run)
   }
 
   if options.put_back is some(dir) {
-    aside.check_for_putting_back(dir.setting(), shared)
+    aside.check_for_putting_back(dir.path(), shared)
     planned = putting_back.plan(shared, dir.path(), naming, skipped)
     return put_back(shared, dir.path(), planned, options.dry_run)
   }

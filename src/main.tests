@@ -2,6 +2,7 @@
 import file_details
 import io
 import sim
+import unix { Process }
 import server/scenarios { CommandResult, main_host, run_command, write_file }
 import ./model { Day, Folders, Model, Request, Team, remarks_in }
 
@@ -680,9 +681,9 @@ test "the notice of an unknown name comes before what's set aside" with scenario
 
 test "a missing folder is made even if nothing is spare" with scenarios {
   with_files([("team/a", "")], () => {
-    expect rehearse_and_run("{survey_team} --set-aside new/spare")
+    expect rehearse_and_run("{survey_team} --set-aside spare")
       == CommandResult { stdout: "Set aside 0 files.\n" }
-    expect io.exists("new/spare")
+    expect io.exists("spare")
   })
 }
 
@@ -713,6 +714,7 @@ test "a command that's refused changes nothing" with scenarios {
       "--set-aside .",
       "--set-aside full",
       "--set-aside full/mine",
+      "--set-aside /tmp/new",
       "--set-aside /tmp/new/spare",
       "--set-aside spare --families",
       "--set-aside spare --alias x",
@@ -792,10 +794,34 @@ test "a dry run needs something to rehearse" with scenarios {
 }
 
 test "a folder that can't be made is refused, even in a dry run" with scenarios {
+  Process.user.answer_next(1000)  // Root could make it on a real disk.
   with_files(conflicted, () => {
     io.make_folders("locked")
     file_details.chmod("locked", 0o500)
-    expect rehearse_and_run("{dropbox_team} --set-aside locked/new/spare").exit_code == 2
+    expect rehearse_and_run("{dropbox_team} --set-aside locked/spare").exit_code == 2
+  })
+}
+
+test "a folder whose parent is missing is refused, and nothing is made" with scenarios {
+  with_files([("team/plan.txt", "venue\n")], () => {
+    write_file("team/{anns_plan}", "venue\n")
+    before = tree(".")
+    expect rehearse_and_run("{dropbox_team} --set-aside old/spare")
+      == CommandResult { exit_code: 2, stderr: "conflicts: DIR's parent doesn't exist\n" }
+    expect tree(".") == before
+  })
+}
+
+test "a link in the shared folder is refused, even if it leads out" with scenarios {
+  with_files(conflicted, () => {
+    io.make_folders("empty")
+    file_details.make_symlink("../empty", "team/out")
+    file_details.make_symlink("team", "shortcut")
+    dir = each("team/out", "shortcut/out/", "team/out/new")
+    outcome = rehearse_and_run("{dropbox_team} {each("--set-aside", "--put-back")} {dir}")
+    expect outcome.exit_code == 2
+      and outcome.stderr.ends_with("conflicts: {Refusal.overlaps.message}\n")
+    expect rehearse_and_run("{dropbox_team} --set-aside team/../empty").exit_code == 1
   })
 }
 

@@ -23,6 +23,8 @@ pub fn carry_out(shared: Path, dir: Path, chosen: [Spare]) -> Progress {
 pub fn preview(shared: Path, dir: Path, chosen: [Spare]) -> Progress {
   from = Side.new(shared)
   into: Side? = if io.exists(dir) { Side.new(dir) } else { none }
+  if into is none { foresight.check_making(dir, shared) }
+
   try_each(chosen, spare => {
     confirm(spare, from.top, from.top, OwnRenames.new())
     foresight.check_move(from, into, spare.path()) catch e { fail Obstacle.new(spare.path(), e) }

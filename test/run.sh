@@ -69,15 +69,18 @@ mkdir -p mixed/d mixed/d~Ann/empty
 chmod 750 mixed/d~Ann
 chmod 604 mixed/plan~Ann
 touch -d 2001-02-03 mixed/plan~Ann
+mkdir new
 details mixed > before
 snapshot mixed > untouched
 move 1 mixed --set-aside new/spare --dry-run
 sed 's/^Would set/Set/' out > rehearsed
 snapshot mixed | cmp untouched -
-[ ! -e new ]
+[ ! -e new/spare ]
+[ ! -s err ]
 
 move 1 mixed --set-aside new/spare
 diff rehearsed out
+[ ! -s err ]
 expect_text out 'Set aside 5 files.'
 [ "$(stat -c %a new/spare)" = 700 ]
 [ -L new/spare/escape~Ann ]
@@ -94,7 +97,7 @@ mkdir vacant
 ln -s ../vacant mixed/out
 details mixed > before
 for dir in inside inside/new/spare inside/.. dangling mixed/out missing/../mixed/spare \
-    /dev/shm/missing/spare; do
+    mixed/out/spare missing/spare /dev/shm/missing /dev/shm/missing/spare; do
   move 2 mixed --set-aside "$dir"
   move 2 mixed --set-aside "$dir" --dry-run
   move 2 mixed --put-back "$dir"
