@@ -1,0 +1,35 @@
+// Tells which files `--ignore` leaves out of a survey.
+import glob
+import ./families { folder_and_name }
+import ./tools { Naming }
+
+// `*` stands for any run of characters, and everything else for itself.
+pub type IgnoredName = Text
+  where not it.is_empty(), "can't be empty", not it.has('/'), "can't have a slash"
+
+// Removes the files that match one of `names`, and returns them.
+pub fn take_ignored(edit files: List<Text>, names: [IgnoredName], naming: Naming) -> List<Text> {
+  if names.is_empty() { return [] }
+
+  wildcards = names.map(name => as_wildcard(name))
+  var ignored = List<Text>()
+  for path in replace(edit files, []) {
+    if is_ignored(path, wildcards, naming) { ignored.push(path) } else { files.push(path) }
+  }
+
+  ignored
+}
+
+fn as_wildcard(name: Str) -> Text { name.replace(`\`, `\\`).replace("?", `\?`) }
+
+// A family's members all have one name without their marks, so it's ignored whole or not at all.
+fn is_ignored(path: Str, wildcards: [Text], naming: Naming) -> Bool {
+  name = without_marks(folder_and_name(path).1, naming)
+  wildcards.any(wildcard => glob.matches_wildcard(wildcard, name))
+}
+
+fn without_marks(name: Str, naming: Naming) -> Text {
+  var rest: Text = name
+  while naming.match_latest(rest, :file) is some(undone) { rest = undone.source }
+  rest
+}
