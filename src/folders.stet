@@ -27,6 +27,16 @@ pub spec fn is_inside(path: [u8], folder: [u8]) -> Bool {
   folder.size < path.size and path[..folder.size] == folder and path[folder.size] == '/'
 }
 
+// The outermost comes first.
+pub fn folders_on(path: Str) -> List<Text> {
+  var folders = List<Text>()
+  for at, byte in path.bytes {
+    if byte == '/' { folders.push(path[..at]) }
+  }
+
+  folders
+}
+
 pub spec fn was_all_seen(folder: Str, gaps: [Gap]) -> Bool {
   every gap in gaps { gap.path != folder and not is_inside(gap.path, folder) }
 }

@@ -4,6 +4,7 @@ import file_details
 import io
 import ./disk { Gap }
 import ./families { copies_among, folder_and_name }
+import ./folders { folders_on }
 import ./foresight { Side }
 import ./moves { Obstacle, Stuck }
 import ./tools { Kind, Naming }
@@ -95,14 +96,4 @@ fn Step.stuck(self, failure: io.Error) -> Stuck {
 // What keeps this from looking also stops the move, which reports it.
 fn has_folder(top: io.Folder, path: Str) -> Bool {
   (file_details.metadata_in(top, path)?.kind == :folder) catch _ { false }
-}
-
-// The outermost comes first.
-fn folders_on(path: Str) -> List<Text> {
-  var folders = List<Text>()
-  for at, byte in path.bytes {
-    if byte == '/' { folders.push(path[..at]) }
-  }
-
-  folders
 }

@@ -1,7 +1,9 @@
 // Chooses what's set aside, from a survey's findings.
 import system
 import ./colleagues { Audience }
-import ./folders { Summaries, Summary, is_inside, keeps_nothing, members_of, was_all_seen }
+import ./folders {
+  Summaries, Summary, folders_on, is_inside, keeps_nothing, members_of, was_all_seen,
+}
 import ./survey { ExaminedFamily, Member, Survey }
 
 // `keeper` holds the work of `member`.
@@ -75,16 +77,17 @@ pub fn choose(found: Survey, audience: Audience) -> List<Spare> {
   }
 
   summaries = folders.summarize(found)
+  staying = folders_around(found.ignored)  // Nothing that's unread may move.
   var chosen = List<Spare>(), wholes = Map<Text, WholeFolder>()
   for folder in found.copied_folders {
-    summary = whole_folder_around("{folder.path}/", summaries, audience) else continue
+    summary = whole_folder_around("{folder.path}/", summaries, staying, audience) else continue
     wholes.get_or_insert(summary.path, WholeFolder { summary }).folders.push(folder.path)
   }
 
   for spare in spare_copies(found) {
     invariant every _, whole in wholes { may_go(found, audience, :folder(whole)) }
 
-    if whole_folder_around(spare.member.path, summaries, audience) is some(summary) {
+    if whole_folder_around(spare.member.path, summaries, staying, audience) is some(summary) {
       wholes.get_or_insert(summary.path, WholeFolder { summary }).copies.push(spare)
     } else if audience.is_concerned_by(spare.member.lineage) {
       chosen.push(:file(spare))
@@ -111,8 +114,21 @@ fn spare_copies(found: Survey) -> List<SpareCopy> {
   copies
 }
 
-// The outermost of the audience's duplicated folders around `path` that hold nothing new.
-fn whole_folder_around(path: Str, summaries: Summaries, audience: Audience) -> read Summary? {
+// The folders that hold any of `paths`, however deep.
+fn folders_around(paths: [Text]) -> Set<Text> {
+  var around = Set<Text>()
+  for path in paths { around.extend(folders_on(path)) }
+  around
+}
+
+// The outermost of the audience's duplicated folders around `path` that hold nothing new, and
+// aren't among those `staying`.
+fn whole_folder_around(
+  path: Str,
+  summaries: Summaries,
+  staying: Set<Text>,
+  audience: Audience,
+) -> read Summary? {
   claim if result is some(folder) {
     summaries.by_path.get(folder.path) == folder
       and folder.is_duplicate()
@@ -121,7 +137,7 @@ fn whole_folder_around(path: Str, summaries: Summaries, audience: Audience) -> r
   }
 
   for at, byte in path.bytes {
-    if byte != '/' { continue }
+    if byte != '/' or staying.has(path[..at]) { continue }
 
     folder = summaries.by_path.get(path[..at]) else continue
     if folder.is_duplicate() and folder.is_covered() and audience.is_concerned_by(folder.lineage) {

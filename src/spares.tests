@@ -11,7 +11,7 @@ fn plant(files: [(Str, Str)]) {
 }
 
 fn survey_team() -> Survey {
-  survey.run("team", Naming.new(own_patterns: [patterns.parse(`{name}~{who}`)]), [])
+  survey.run("team", Naming.new(own_patterns: [patterns.parse(`{name}~{who}`)]), [], ["junk"])
 }
 
 // Each path that's to go, with how many files it takes.
@@ -40,6 +40,13 @@ test "a folder with new work, or a part that can't be read, gives up only what's
   io.make_folders("team/d~Ann/f")
   if each(true, false) { plant([("d~Ann/f/new", "")]) } else { Fs.denied = ["team/d~Ann/f"] }
   expect chosen_for(none) == [("d~Ann/e/a", 1), ("d~Ann/e~Bo/", 1)]
+}
+
+test "a folder with an ignored file stays, less what's spare in it" {
+  plant([("d/e/a", "1\n"), ("d~Ann/e/a", "1\n"), ("d~Ann/e~Bo/a", "1\n"), ("d~Annie/e/a", "1\n")])
+  junk = each("junk", "junk~Cy", "e/junk", "f/g/junk")
+  plant([("d/{junk}", ""), ("d~Ann/{junk}", "")])
+  expect chosen_for(none) == [("d~Ann/e/a", 1), ("d~Ann/e~Bo/", 1), ("d~Annie/", 1)]
 }
 
 test "an empty duplicated folder goes, unless it's the last of its family" {

@@ -5,6 +5,7 @@ import ./contents { Content }
 import ./disk { Gap, Stamp }
 import ./families { Family, Lineage, Relative }
 import ./findings { Finding }
+import ./ignoring { IgnoredName }
 import ./tools { Naming }
 import ./twins
 import ./verdicts { has_work_of, may_win }
@@ -25,11 +26,18 @@ pub data Survey {
   families: List<ExaminedFamily>,
   copied_folders: List<CopiedFolder>,  // the duplicated folders, and every folder inside one
   gaps: List<Gap>,
+  ignored: List<Text> = [],  // the files that were left out, unread
 }
 
-pub fn run(folder: Path, naming: Naming, skipped: [Text]) -> Survey {
+pub fn run(
+  folder: Path,
+  naming: Naming,
+  skipped: [Text],
+  ignored_names: [IgnoredName] = [],
+) -> Survey {
   top = io.Folder.open_to_read(folder)
-  listing = disk.list(top, skipped)
+  var listing = disk.list(top, skipped)
+  ignored = ignoring.take_ignored(edit listing.files, ignored_names, naming)
   copied = families.copies_among(naming, listing.folders, :folder)
   fingerprints = twins.fingerprints(top, naming, listing, copied)
   copied_folders = with_failures(copied, listing.gaps)
@@ -45,7 +53,7 @@ pub fn run(folder: Path, naming: Naming, skipped: [Text]) -> Survey {
     gaps.extend(unread)
   }
 
-  Survey { families: examined, copied_folders, gaps }
+  Survey { families: examined, copied_folders, gaps, ignored }
 }
 
 fn with_failures(copied: [Relative], gaps: [Gap]) -> List<CopiedFolder> {

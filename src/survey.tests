@@ -60,8 +60,13 @@ fn plant(files: [Planted]) -> Map<Text, Planted> {
   by_path
 }
 
-fn survey_team() -> Survey {
-  run("team", Naming.new(own_patterns: [patterns.parse(`{name} ({who} {number}){ext}`)]), [])
+fn survey_team(ignored_names: [IgnoredName] = []) -> Survey {
+  run(
+    "team",
+    Naming.new(own_patterns: [patterns.parse(`{name} ({who} {number}){ext}`)]),
+    [],
+    ignored_names,
+  )
 }
 
 // Each file that's on a list, with the name on that list.
@@ -120,6 +125,22 @@ test "the files' times make no difference" (timed: List<(Planted, u32)>) {
   }
 
   expect survey_team().without_stamps() == before.without_stamps()
+}
+
+test "a survey that ignores files is the survey of the folder without them" (files: List<Planted>) {
+  junk = plant(files).filter((_, file) => file.is_second_family).keys()
+  found = survey_team(["b.c"])
+  expect found.ignored.sorted() == junk.sorted()
+
+  for path in junk { io.Folder.open_to_edit("team").remove(path) }
+  expect Survey { ..found, ignored: [] } == survey_team()
+}
+
+test "an ignored file doesn't decide between twin folders" {
+  for folder in ["d (Ann 1)", "d (Ann 9)"] { Fs.write_file("team/{folder}/a", "work\n") }
+  before = listed(survey_team())
+  Fs.write_file("team/d (Ann {each(1, 9)})/junk", "")
+  expect listed(survey_team(["junk"])) == before
 }
 
 // It's d/e if there's an `inner`, and otherwise d.
