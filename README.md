@@ -27,6 +27,7 @@ Build it with `stet build`, which writes tmp/main, and put that on your PATH as 
 | `--tool NAME` | Uses the naming patterns of `dropbox`, `nextcloud`, `seafile` or `syncthing`, which are listed below. |
 | `--pattern PATTERN` | Uses a pattern of your own. Give at least one tool or pattern, and as many as you like. |
 | `--alias DEVICE=NAME` | Gives the copies of a device or an account to a colleague. It can be repeated. |
+| `--ignore NAME` | Leaves out files of that name, and their copies. It can be repeated. |
 | `--for NAME` | Shows only that colleague's copies, and those that name nobody. |
 | `--families` | Shows what became of every copy and duplicated folder, in place of the lists. |
 | `--set-aside DIR` | Moves each identical or covered copy to the same path in DIR. |
@@ -36,6 +37,20 @@ Build it with `stet build`, which writes tmp/main, and put that on your PATH as 
 The exit code is 0 if no copy needs attention, 1 if some do, 2 if the command was refused or couldn't be run or printed, and 3 if part of the folder couldn't be read or something couldn't be moved. Standard error says which. `--put-back` exits with 0 if all went well, whatever needs attention.
 
 A report describes the files as they were read, so survey again just before you delete anything. A copy whose only edit was to remove lines counts as covered.
+
+## Ignoring junk files
+Nothing is ignored unless you ask.
+
+    $ mkdir photos
+    $ printf 'view\n' > "photos/Thumbs (Ann's conflicted copy 2027-01-02).db"
+    $ conflicts photos --tool dropbox --ignore .DS_Store --ignore Thumbs.db --ignore '~$*'
+    No conflict copies were found.
+
+NAME is compared with the whole of a file's own name, at any depth, once every conflict's mark is taken out. `*` stands for any run of characters, or none, a leading dot included. Everything else stands for itself, and case matters. Links and other things that aren't folders match as files do, but a folder's name never matches. A NAME can't be empty or have a slash.
+
+An ignored file isn't read, reported, counted or set aside, whatever it holds. So a duplicated folder that "holds nothing new" may still have ignored files, which you'd lose by deleting it. `--set-aside` leaves such a folder, less what's spare in it. `--put-back` accepts the option, and it makes no difference there.
+
+Have the whole team ignore the same names. Of two duplicated folders whose marks differ only in time, the one that's kept depends on the files that aren't ignored.
 
 ## Setting copies aside
 **The synchronizing tool will remove what's set aside from everyone's machine.** The only copies left may be those in your DIR, so keep it until the team is content.
@@ -49,7 +64,7 @@ A report describes the files as they were read, so survey again just before you 
       plan (Ann's conflicted copy 2027-01-02).txt
     Put back 1 file.
 
-DIR has to be on the same file system as the shared folder, and neither may be inside the other. For `--set-aside` it has to be empty, or missing, and then it's made open only to you. Its parent has to exist. A duplicated folder that holds nothing new goes whole. With `--for`, only what's that colleague's or names nobody goes, but a whole folder takes everyone's copies along.
+DIR has to be on the same file system as the shared folder, and neither may be inside the other. For `--set-aside` it has to be empty, or missing, and then it's made open only to you. Its parent has to exist. A duplicated folder that holds nothing new goes whole, unless it has an ignored file. With `--for`, only what's that colleague's or names nobody goes, but a whole folder takes everyone's copies along.
 
 Give `--put-back` the same tools and patterns. It makes or merges folders as needed, leaves other files in DIR, and removes the folders there that it empties. It doesn't take `--for`, and neither command takes `--families`.
 

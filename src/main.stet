@@ -6,6 +6,7 @@ import ./aside { Refusal }
 import ./colleagues { Aliases, Audience }
 import ./disk { Gap }
 import ./folders { keeps_nothing, members_of }
+import ./ignoring { IgnoredName }
 import ./patterns { Pattern }
 import ./putting_back
 import ./report { shown }
@@ -40,14 +41,15 @@ claim never uses files except [
 // work found nowhere else. It changes nothing, unless it's asked to move the spare ones.
 data Options {
   folder: cli.File,
-  tools: List<Tool>,     // use this tool's naming patterns
+  tools: List<Tool>,  // use this tool's naming patterns
   patterns: List<Text>,  // how copies are named, as in '{name} ({who} {date}){ext}'
-  aliases: List<Text>,   // give a device's or an account's copies to this colleague
-  reader: Text?,         // report to one colleague only
-  families: Bool,        // show every copy by family, in place of the colleagues' lists
+  aliases: List<Text>,  // give a device's or an account's copies to this colleague
+  ignored: List<IgnoredName>,  // leave out files of this name, and their copies; * matches anything
+  reader: Text?,  // report to one colleague only
+  families: Bool,  // show every copy by family, in place of the colleagues' lists
   set_aside: cli.File?,  // move the spare copies to this folder, which must be empty or missing
-  put_back: cli.File?,   // move the copies in this folder back
-  dry_run: Bool,         // say what would be set aside or put back, and change nothing
+  put_back: cli.File?,  // move the copies in this folder back
+  dry_run: Bool,  // say what would be set aside or put back, and change nothing
 }
   where tools.size + patterns.size > 0, "say how copies are named, with --tool or --pattern",
     set_aside is none or put_back is none, "--set-aside and --put-back don't go together",
@@ -59,7 +61,7 @@ data Options {
 Options is cli.Cli {
   folder as "FOLDER", tools as "-t --tool"
   patterns as "-p --pattern PATTERN", aliases as "--alias DEVICE=NAME", reader as "--for NAME"
-  set_aside as "--set-aside DIR", put_back as "--put-back DIR"
+  ignored as "--ignore NAME", set_aside as "--set-aside DIR", put_back as "--put-back DIR"
 }
 
 table Outcome     | exit_code: u8 {
@@ -93,7 +95,7 @@ fn run(options: Options) -> Outcome {
   shared = options.folder.path()
   if options.set_aside is some(dir) {
     aside.check_for_setting_aside(dir.path(), shared)
-    found = survey.run(shared, naming, skipped)
+    found = survey.run(shared, naming, skipped, options.ignored)
     return set_aside(shared, dir.path(), found, audience, options.dry_run)
   }
 
@@ -103,7 +105,7 @@ fn run(options: Options) -> Outcome {
     return put_back(shared, dir.path(), planned, options.dry_run)
   }
 
-  found = survey.run(shared, naming, skipped)
+  found = survey.run(shared, naming, skipped, options.ignored)
   text = report.text(found, if options.families { :by_family } else { :by_colleague }, audience)
   print(text, found.gaps)
   outcome_of(found, audience)

@@ -1022,3 +1022,118 @@ test "a changed copy that can't be brought back isn't lost, and its owner is tol
   )
   expect complaints.any(text => text.contains("a (Ann 1): it moved, but may hold new work"))
 }
+
+const littered: [(Str, [u8])] = [
+  ("team/plan.txt", "venue\n"),
+  ("team/plan (Ann's conflicted copy 2027-01-02).txt", "venue\n"),
+  ("team/plan (Bo's conflicted copy 2027-01-01).txt", "venue\nband\n"),
+  ("team/.DS_Store", "\u{1}a"),
+  ("team/.DS_Store (Ann's conflicted copy 2027-01-02)", "\u{1}b"),
+  ("team/.DS_Store (Bo's conflicted copy 2027-01-01)", "\u{1}a"),
+  ("team/pics/Thumbs.db", "\u{1}a"),
+  (
+    "team/pics/Thumbs (Bo's conflicted copy 2027-01-01) (Ann's conflicted copy 2027-01-02).db",
+    "\u{1}c",
+  ),
+]
+
+const without_junk = "team --tool dropbox --ignore .DS_Store --ignore Thumbs.db"
+
+test "ignored files have no entry in either report, and aren't counted" with scenarios {
+  lists = """
+    Ann: 1 copy, 0 need attention
+
+    Bo: 1 copy, 1 needs attention
+      plan (Bo's conflicted copy 2027-01-01).txt
+        has all of plan.txt, and 1 more line
+
+    """
+  by_family = """
+    plan.txt
+      plan (Ann's conflicted copy 2027-01-02).txt
+        identical to plan.txt
+      plan (Bo's conflicted copy 2027-01-01).txt
+        needs attention: has all of plan.txt, and 1 more line
+
+    """
+  with_files(littered, () => {
+    expect run_command(without_junk) == CommandResult { exit_code: 1, stdout: lists }
+    expect run_command("{without_junk} --families")
+      == CommandResult { exit_code: 1, stdout: by_family }
+  })
+}
+
+test "ignored files aren't set aside, and putting back ignores nothing" with scenarios {
+  with_files(littered, () => {
+    expect rehearse_and_run("{without_junk} --for Ann --set-aside spare")
+      == CommandResult { stdout: "  {anns_plan}\n    identical to plan.txt\nSet aside 1 file.\n" }
+    expect tree("spare").keys() == [anns_plan]
+    expect rehearse_and_run("{dropbox_team} --ignore '*.txt' --put-back spare")
+      == CommandResult { stdout: "  {anns_plan}\nPut back 1 file.\n" }
+  })
+}
+
+test "a folder whose copies are all ignored is all clear" with scenarios {
+  with_files([], () => {
+    write_file("team/~$plan.sync-conflict-20270102-093000-AAAAAAA.docx", "\u{1}a")
+    write_file("team/docs/.plan.swp", "\u{1}a")
+    write_file("team/docs/.plan.sync-conflict-20270102-093000-BBBBBBB.swp", "\u{1}b")
+    expect run_command("team --tool syncthing --ignore '~$*.docx' --ignore '*.swp'")
+      == CommandResult { stdout: "No conflict copies were found.\n" }
+  })
+}
+
+test "work isn't ignored for its mark, its folder or a name that's only like its own"
+    with scenarios {
+  expected = """
+    Ann: 1 copy, 1 needs attention
+      cache/{anns_plan}
+        has all of cache/plan.txt, and 1 more line
+
+    """
+  options =
+    ["*conflicted*", "cache", "PLAN.TXT", "plan", "pla?.txt"].map(name => "--ignore '{name}'")
+  with_files([("team/cache/plan.txt", "venue\n")], () => {
+    write_file("team/cache/{anns_plan}", "venue\nband\n")
+    expect run_command("{dropbox_team} {options.join(" ")}")
+      == CommandResult { exit_code: 1, stdout: expected }
+  })
+}
+
+test "a name to ignore is refused if it's empty or has a slash" with scenarios {
+  with_files(littered, () => {
+    io.make_folders("spare")
+    name = each("''", "cache/plan.txt", "cache/")
+    command = each("", "--set-aside spare", "--put-back spare")
+    outcome = run_command("{dropbox_team} --ignore {name} {command}")
+    expect outcome.exit_code == 2
+      and outcome.stdout.is_empty()
+      and outcome.stderr.contains("--ignore")
+  })
+}
+
+test "a link, a pipe or a file that can't be read is ignored like any other" with scenarios {
+  with_files([("team/a", ""), ("team/a (Ann 1)", "")], () => {
+    file_details.chmod("team/a (Ann 1)", 0)
+    file_details.make_symlink(".", "team/a (Bo 1)")
+    file_details.make_pipe("team/a (Cy 1)", 0o600)
+    expect run_command("{survey_team} --ignore a")
+      == CommandResult { stdout: "No conflict copies were found.\n" }
+  })
+}
+
+test "junk in a duplicated folder needs nobody, but stays where it is" with scenarios {
+  with_files(
+    [("team/d/a", "1\n"), ("team/d (Ann 1)/a", "1\n"), ("team/d (Ann 1)/junk", "\0")],
+    () => {
+      command = "{survey_team} --ignore junk --ignore 'd*'"
+      expect run_command(command) == CommandResult { stdout: "Ann: 1 copy, 0 need attention\n" }
+      expect run_command("{command} --families").stdout
+        .contains("holds nothing new: 1 identical, 0 covered, 0 kept")
+      expect rehearse_and_run("{command} --set-aside spare")
+        == CommandResult { stdout: "  d (Ann 1)/a\n    identical to d/a\nSet aside 1 file.\n" }
+      expect io.exists("team/d (Ann 1)/junk")
+      expect run_command(command) == CommandResult { stdout: "Ann: 0 copies, 0 need attention\n" }
+    },
+  )
+}

@@ -60,6 +60,11 @@ survey 1 odd
 diff expected out
 snapshot odd | cmp before -
 
+# Any of those can be ignored.
+expect_exit 0 "$PROGRAM" --ignore 'p*' --ignore escape --ignore "$(printf 'bad\377*')" odd \
+  --pattern '{name}~{who}'
+expect_text out 'No conflict copies were found.'
+
 # Setting aside moves links as links, and putting back restores every detail.
 move() { code=$1; shift; expect_exit "$code" "$PROGRAM" --pattern '{name}~{who}' "$@"; }
 details() { find "$1" -type d -printf '%p %m\n' -o -printf '%p %m %i %s %T@ %l\n' | sort; }
