@@ -4,7 +4,7 @@ import io
 import sim
 import unix { Process }
 import server/scenarios { CommandResult, main_host, run_command, write_file }
-import ./model { Day, Folders, Model, Request, Team, remarks_in }
+import ./model { Day, Folders, Letter, Model, Request, Team, remarks_in }
 
 const survey_team = `team --pattern '{name} ({who} {number}){ext}'`
 
@@ -346,11 +346,7 @@ fn plant_and_judge(top: Str, team: Team) -> Model {
     main_host().edit_disk(disk => disk.denied = ["{top}/{path}"])
   }
 
-  judged = Model {
-    team,
-    remarks: remarks_in(run_command("{top} --tool dropbox --families").stdout),
-  }
-
+  judged = Model.new(team, remarks_in(run_command("{top} {team.options()} --families").stdout))
   judged.check_verdicts()
   judged
 }
@@ -370,13 +366,14 @@ fn team_with_lock(planted: Folders, lock: (u8, Depth)?) -> Team {
 test "both reports on a generated folder are the model's, for any reader" (
   planted: Folders,
   lock: (u8, Depth)?,
+  ignored: Letter?,
   request: Request,
 ) with scenarios {
-  team = team_with_lock(planted, lock)
+  team = Team { ..team_with_lock(planted, lock), ignored }
   with_files([], () => {
     expected = plant_and_judge("team", team)
-    lists = run_command("team --tool dropbox {request.options()}")
-    by_family = run_command("team --tool dropbox {request.options()} --families")
+    lists = run_command("team {team.options()} {request.options()}")
+    by_family = run_command("team {team.options()} {request.options()} --families")
     expect lists.stdout.lower_ascii() == expected.lists(request)
     expect remarks_in(by_family.stdout) == expected.remarks_by_family(request)
     for outcome in [lists, by_family] {
@@ -828,13 +825,14 @@ test "a link in the shared folder is refused, even if it leads out" with scenari
 test "a generated folder's spares are the model's, lose no work, and all come back" (
   planted: Folders,
   lock: (u8, Depth)?,
+  ignored: Letter?,
   request: Request,
 ) with scenarios {
-  team = team_with_lock(planted, lock)
+  team = Team { ..team_with_lock(planted, lock), ignored }
   with_files([], () => {
     expected = plant_and_judge("team", team)
     (before, all_files) = (tree("team"), files_in(["team"]))
-    outcome = rehearse_and_run("{dropbox_team} --set-aside spare {request.options()}")
+    outcome = rehearse_and_run("team {team.options()} --set-aside spare {request.options()}")
     expect outcome.stdout.lower_ascii() == expected.set_aside_report(request)
     expect outcome.exit_code == expected.exit_code(request) and outcome.stderr == expected.stderr()
 
@@ -844,7 +842,7 @@ test "a generated folder's spares are the model's, lose no work, and all come ba
     team.check_no_work_is_lost(tree("team").keys())
 
     total = "Put back {moved.size.with_noun("file", "files")}.\n"
-    expect rehearse_and_run("{dropbox_team} --put-back spare")
+    expect rehearse_and_run("team {team.options()} --put-back spare")
       == CommandResult { stdout: moved.map(path => "  {path}\n").join("") + total }
     expect tree("team") == before and tree("spare").is_empty()
   })

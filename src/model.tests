@@ -38,7 +38,7 @@ pub data Planted { place: Place, body: Body }
 
 // Days are counted round January, so a later mark has the earlier date if `day` is 30.
 pub type Day = Int where 0 <= it <= 30
-pub data Team { files: List<Planted>, day: Day, locked: Text? = none }
+pub data Team { files: List<Planted>, day: Day, locked: Text? = none, ignored: Letter? = none }
 
 pub table Reader | option: Str | name: Str? {
   everyone       | ""          | none
@@ -130,7 +130,17 @@ fn Team.is_seen(self, place: Place) -> Bool {
   not place.folders().any(folder => @is_locked(folder))
 }
 
-fn Team.seen_files(self) -> List<Planted> { @files.filter(file => @is_seen(file.place)) }
+pub fn Team.options(self) -> Text {
+  if @ignored is some(letter) { "--tool dropbox --ignore {letter.name}" } else { "--tool dropbox" }
+}
+
+fn Team.is_ignored(self, file: Planted) -> Bool {
+  @ignored is some(letter) and file.place.original().ends_with("/{letter.name}")
+}
+
+fn Team.seen_files(self) -> List<Planted> {
+  @files.filter(file => @is_seen(file.place) and not @is_ignored(file))
+}
 
 fn Team.seen_folders(self) -> List<Place> {
   var folders = @files.flat_map(file => file.place.folders()).sorted_by(folder => @path(folder))
@@ -156,14 +166,22 @@ fn Team.has_gap_in(self, folder: Place) -> Bool {
   @gap() is some(gap) and (gap == folder or gap.folders().has(folder))
 }
 
-// What a report by family says about each path. A folder's ends with a slash.
+// What a report by family says about each path. A folder's summary is under its path with no slash,
+// and its verdict, if it's kept for its own sake, under its path with one.
 pub fn remarks_in(report: Str) -> Map<Text, Text> {
   var remarks = Map<Text, Text>()
   lines = report.lines()
   for at, line in lines {
     remark = line.strip_prefix("    ") else continue
-    expect not remarks.has(lines[at - 1].trim())
-    remarks[lines[at - 1].trim()] = remark
+    listed = lines[at - 1].trim()
+    path = if remark.ends_with(" kept") {
+      listed.strip_suffix("/") else panic("{listed} has no slash")
+    } else {
+      listed
+    }
+
+    expect not remarks.has(path)
+    remarks[path] = remark
   }
 
   remarks
@@ -172,6 +190,27 @@ pub fn remarks_in(report: Str) -> Map<Text, Text> {
 // The rules leave a choice between copies that hold the same work, so the model takes the verdicts
 // from the full report by family, checks them, and works out every other report from them.
 pub data Model { team: Team, remarks: Map<Text, Text> }
+
+// Ignoring can leave a missing folder's copies empty. One is kept, and counts as a file with no
+// name.
+pub fn Model.new(take team: Team, take remarks: Map<Text, Text>) -> Model {
+  empty = team.seen_folders()
+    .filter(folder => folder.is_marked() and not team.accounts_for(folder.original()))
+  for _, copies in empty.group_by(folder => folder.original()) {
+    kept = copies.filter(folder => remarks.has("{team.path(folder)}/"))
+    expect kept.size == 1
+    team.files.push(Planted { place: Place { names: kept[0].names + [("", [])] }, body: :empty })
+  }
+
+  Model { team, remarks }
+}
+
+// The folder is there, or a copy of it has a file or a part that can't be listed.
+fn Team.accounts_for(self, original: Str) -> Bool {
+  signs = @seen_files().map(file => file.place)
+    + @seen_folders().filter(folder => not folder.is_copy() or @is_locked(folder))
+  signs.any(place => "{place.original()}/".starts_with("{original}/"))
+}
 
 fn Model.remark(self, place: Place) -> Str {
   @remarks.get(@team.path(place)) else panic("{@team.path(place)} isn't in the report")
@@ -233,7 +272,7 @@ const denied = "couldn't be read: access is denied"
 
 pub fn Model.exit_code(self, request: Request) -> Int {
   if @team.gap() is not none { return 3 }
-  kept = @team.files.map(file => file.place).filter(place => @is_kept(place))
+  kept = @team.seen_files().map(file => file.place).filter(place => @is_kept(place))
   if kept.any(place => request.shows(place) or place.folders().any(each => request.shows(each))) {
     1
   } else {
@@ -256,7 +295,7 @@ pub fn Model.remarks_by_family(self, request: Request) -> Map<Text, Text> {
 
   for folder in @team.seen_folders() {
     if folder.is_marked() and request.shows(folder) {
-      remarks["{@team.path(folder)}/"] = @folder_remark(folder)
+      remarks[@team.path(folder)] = @folder_remark(folder)
     }
   }
 
@@ -348,6 +387,7 @@ fn Model.goes_whole(self, folder: Place, request: Request) -> Bool {
   folder.is_marked()
     and request.shows(folder)
     and @folder_remark(folder).starts_with("holds nothing new")
+    and not @team.files.any(file => @team.is_ignored(file) and file.place.folders().has(folder))
 }
 
 fn Model.is_in_whole(self, place: Place, request: Request) -> Bool {

@@ -33,6 +33,9 @@ code=0
 diff expected out
 [ "$code" = 1 ]
 
+"$PROGRAM" team --tool dropbox --ignore '*.mov' --ignore edited.log > out
+grep -qx 'Ann: 20,001 copies, 0 need attention' out
+
 # The notes go one by one, since their folder stays, and a second copy of them goes whole.
 mkdir "team/work (Bo's conflicted copy 2027-01-02)"
 cp -r "$original/notes" "team/work (Bo's conflicted copy 2027-01-02)"
