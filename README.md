@@ -111,7 +111,9 @@ For any contents that were read from a family:
 - No copy needs attention if another kept member is identical to it or covers it.
 - Between two copies that hold the same work, the choice goes by their marks without the times, and then by their bytes. Taking the times out of a mark is only tested, and so is the choice between copies that are alike in both.
 
-For any copies, folders and unreadable parts that were found:
+Of the files that were found, just those that match a name to ignore are left out, and each of those is recorded as ignored. Whether a file matches is only tested.
+
+For any copies, folders and unreadable parts that were found, and not ignored:
 - Each copy is grouped with just the other copies of the original that its path leads back to.
 - Each copy that needs attention, and each duplicated folder that couldn't be listed, is on its colleague's list. So is each duplicated folder that holds one of those from another list. The lists hold nothing else and no more items than that, and a colleague has one list. Telling which spellings and devices are one colleague's is only tested.
 - `--for` never hides a copy that names nobody, or names the reader as they spelled it. That it leaves out other colleagues' copies is only tested.
@@ -120,7 +122,7 @@ For any copies, folders and unreadable parts that were found:
 - The survey ends as all clear just when nothing was found unreadable and nothing needs attention among the reader's copies or inside their duplicated folders.
 
 For setting aside and putting back:
-- A file is chosen to go only if the survey found it identical or covered, and it's paired with the member that the survey named. A duplicated folder is chosen only if no part of it was found unreadable and nothing in it is kept. No original, and no copy that needs attention, is chosen or is inside a folder that is. That all the spare copies are chosen is only tested.
+- A file is chosen to go only if the survey found it identical or covered, and it's paired with the member that the survey named. A duplicated folder is chosen only if no part of it was found unreadable and nothing in it is kept or recorded as ignored. No original, and no copy that needs attention, is chosen or is inside a folder that is. That all the spare copies are chosen is only tested.
 - Nothing is set aside until its check has passed, and it only counts as set aside if the check passes again afterward. What that check notices is only tested.
 - A plain survey or a dry run changes nothing. The compiler checks that all of the program but two functions can only read files, and it's proved that those two are called only with `--set-aside` or `--put-back`, and never with `--dry-run`.
 
@@ -130,8 +132,9 @@ The compiler also checks that those two can only make folders, remove empty ones
 The proofs begin after the disk and the names have been read, and stop before the report is printed. These are only tested:
 - Walking and reading the disk, noticing what's unreadable, changes or moves meanwhile, telling text from binary, and holding identical texts only once.
 - Finding a name's original, colleague and times, telling a download from a copy, and putting the original at the head of its family. The built-in patterns are tried on generated copies of copies and duplicated folders, but not against the tools themselves. Patterns of your own are tried in eight shapes.
+- Which files a NAME matches, and that `--ignore` hides no work in any other. On generated folders, a survey that ignores files is compared with one after they've been deleted.
 - That one copy of a missing folder is kept even if none has a file. The report counts it as a kept file of its own.
-- Passing each step's results to the next, giving a folder of new files just one entry, the report's words and the exit code. On generated folders, both views are compared with a plain model, with `--for`, an alias, copies that name nobody and parts that can't be read.
+- Passing each step's results to the next, giving a folder of new files just one entry, the report's words and the exit code. On generated folders, both views are compared with a plain model, with `--for`, `--ignore`, an alias, copies that name nobody and parts that can't be read.
 - That a file's own times make no difference, and that other times in the names change nothing in a report but those names (see NOTES.md on twins).
 - That putting back undoes setting aside, what both print, and that a dry run prints the same. On generated folders, they're compared with the same model. Refusing an unfit DIR is tried on examples.
 - That no file is lost to a kill, a power cut, a failing disk, a colleague's save or a second command. Those are tried at each file operation of a small folder, on a simulated disk.

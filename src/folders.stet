@@ -29,6 +29,8 @@ pub spec fn is_inside(path: [u8], folder: [u8]) -> Bool {
 
 // The outermost comes first.
 pub fn folders_on(path: Str) -> List<Text> {
+  claim every folder: Text { result.has(folder) == is_inside(path, folder) }
+
   var folders = List<Text>()
   for at, byte in path.bytes {
     if byte == '/' { folders.push(path[..at]) }

@@ -45,6 +45,7 @@ spec fn may_go_whole(found: Survey, audience: Audience, folder: Summary) -> Bool
   folder.is_duplicate()
     and audience.is_concerned_by(folder.lineage)
     and was_all_seen(folder.path, found.gaps)
+    and (every path in found.ignored { not is_inside(path, folder.path) })
     and keeps_nothing(folder.path, members_of(found.families))
 }
 
@@ -66,7 +67,7 @@ spec fn takes(spare: Spare, member: Member) -> Bool {
 // Returns what's to go, in byte order of path.
 pub fn choose(found: Survey, audience: Audience) -> List<Spare> {
   // **Only what's spare goes.** A file is identical or covered, and is paired with its own keeper.
-  // A folder was all seen, and has nothing in it that's kept.
+  // A folder was all seen, and has nothing in it that's kept or ignored.
   claim every spare in result { may_go(found, audience, spare) }
 
   // **No work goes.** An original, or a copy that needs a person, is never taken along.
@@ -116,6 +117,10 @@ fn spare_copies(found: Survey) -> List<SpareCopy> {
 
 // The folders that hold any of `paths`, however deep.
 fn folders_around(paths: [Text]) -> Set<Text> {
+  claim every folder: Text {
+    result.has(folder) == paths.any(path => is_inside(path, folder))
+  }
+
   var around = Set<Text>()
   for path in paths { around.extend(folders_on(path)) }
   around
@@ -133,6 +138,7 @@ fn whole_folder_around(
     summaries.by_path.get(folder.path) == folder
       and folder.is_duplicate()
       and folder.is_covered()
+      and not staying.has(folder.path)
       and audience.is_concerned_by(folder.lineage)
   }
 
