@@ -17,7 +17,7 @@
 11. Neither command deletes or replaces a file, even if it's killed midway.
 12. Putting back undoes setting aside: the same files and folders, and each file with its bytes, permissions and modification time.
 13. `--ignore` never hides work in a file that it doesn't match.
-14. The program reads only what its command line names.
+14. The program reads only what its command line names, and the metadata of a missing DIR's parent.
 
 ## Other rules
 - Work "found nowhere else" is found nowhere else in its family. A copy whose work was pasted into an unrelated file still needs attention.
@@ -52,6 +52,7 @@
 - An empty duplicated folder holds no work, so it goes even if its original has gone since the survey.
 - Entries are in the order of their paths' raw bytes, and a folder's path ends with its slash, as in the lists. A blank line follows the notice of an unknown name, as in a survey.
 - DIR is refused if its parent is missing, or if it isn't a folder, can't be made, is a link that leads nowhere, is reached through a link in the shared folder, or is on another mount of the same file system.
+- The shared folder is refused if it's reached through a link that's inside itself or inside DIR. The runtime's limits do that, as they do for a DIR that's reached through a link in the shared folder, and add a line of their own to standard error.
 - A folder that's made on a file's path gets the permissions of the folder that the file came from, less the umask, and its owner can always use it. So setting aside shows a private folder's copies to nobody new.
 - `--put-back` leaves out the tool's store of old files at the top of DIR, as a survey does. It leaves what it can't list in DIR, and the exit code is then 3.
 - If a file or a link has taken a duplicated folder's name, all of that folder stays in DIR, and just the folder is named.

@@ -140,6 +140,6 @@ The proofs begin after the disk and the names have been read, and stop before th
 - That no file is lost to a kill, a power cut, a failing disk, a colleague's save or a second command. Those are tried at each file operation of a small folder, on a simulated disk.
 
 ## Size
-On four cores, 300,000 small files take about 4 s and 255 MB, and two 5 GB binaries take 19 s and 13 MB. If any member of a family differs, each different text in it is held in memory once, along with 16 bytes for each line. So three 200 MB versions of a log take 5 s and 1.2 GB. Identical copies add almost nothing: a 42 MB log of 800,000 lines, 30 identical copies and one that differs take 3 s and 114 MB, which is the memory that the original and the differing copy take alone. If memory runs out, there's no report. Each copy is compared with each kept one, so a single family of 3,000 diverging copies takes 30 s.
+On four cores, 300,000 small files take about 4 s and 255 MB, and two 5 GB binaries take 19 s and 13 MB. If any member of a family differs, each different text in it is held in memory once, along with 16 bytes for each line. So three 200 MB versions of a log take 5 s and 1.2 GB. Identical copies add almost nothing: a 42 MB log of 800,000 lines, 30 identical copies and one that differs take 3 s and 114 MB, which is the memory that the original and the differing copy take alone. If memory runs out, there's no report. Each copy is compared with each kept one, so a single family of 3,000 diverging copies takes 30 s. `--ignore` adds a second or two for 300,000 files.
 
 Setting aside 150,000 of those 300,000 files takes about 18 s, survey included, and putting them back 6 s. That's with 3,000 folders to make, each of which waits for the disk.
