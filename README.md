@@ -103,30 +103,32 @@ Two shapes of name are misread, both with a colleague whose name has a bracket w
         has all of menu.txt, and 1 more line
 
 ## What's proved
-For any contents that were read from a family:
-- A copy is called covered only if it's text, and all its lines appear in order in one text that's kept.
+These rules are about the files that a survey found and didn't ignore, as they were when it read them. Reading the disk, working out a name's original and colleague, and printing the report are only tested.
+
+In a family, which is an original and its copies:
+- A copy is called covered only if it's text, and all its lines appear in order in one text that's kept. Line endings don't count.
 - A copy is called identical only to a kept member with the same contents. For a binary file, or a family whose members are all alike, that means the same SHA-256.
 - Each different version of a binary file is kept, and so is anything that couldn't be read. Every kept copy needs attention.
 - The family keeps at least one member, and always its original.
 - No copy needs attention if another kept member is identical to it or covers it.
-- Between two copies that hold the same work, the choice goes by their marks without the times, and then by their bytes. Taking the times out of a mark is only tested, and so is the choice between copies that are alike in both.
+- Between two copies that hold the same work, the choice goes by the conflict marks in their names, less the times, and then by their bytes. Taking the times out of a mark is only tested, and so is the choice if the copies still tie. A time that's read as part of a colleague's name isn't taken out.
 
-Of the files that were found, just those that match a name to ignore are left out, and each of those is recorded as ignored. Whether a file matches is only tested.
+In the lists:
+- `--ignore` leaves out just the files that match. Whether a file matches is only tested.
+- Each copy is grouped with all the other copies of its original, and with no other file's.
+- A colleague has one list. It has each copy of theirs that needs attention, and each duplicated folder of theirs that couldn't be listed or holds something from another list. It has nothing else, and nothing twice. Telling which spellings and devices are one colleague's is only tested.
+- `--for Ann` never hides a copy whose latest mark names nobody, or names Ann in just that spelling. Bo's conflict copy of her copy counts as his. That it leaves out other colleagues' copies is only tested.
+- Nothing is dropped when a list is shortened. A folder's entry stands for its files only if none of it was found unreadable, and they all lack an original and have no conflict of their own.
+- A duplicated folder is said to hold nothing new just when none of it was found unreadable and each file in it is identical to or covered by another. Its counts are exact. Both leave out ignored files, whatever those hold.
+- The survey ends as all clear just when nothing was found unreadable and no copy needs attention. With `--for`, only that colleague's copies count, along with those that name nobody and all that's in the duplicated folders of either.
 
-For any copies, folders and unreadable parts that were found, and not ignored:
-- Each copy is grouped with just the other copies of the original that its path leads back to.
-- Each copy that needs attention, and each duplicated folder that couldn't be listed, is on its colleague's list. So is each duplicated folder that holds one of those from another list. The lists hold nothing else and no more items than that, and a colleague has one list. Telling which spellings and devices are one colleague's is only tested.
-- `--for` never hides a copy that names nobody, or names the reader as they spelled it. That it leaves out other colleagues' copies is only tested.
-- A duplicated folder is said to hold nothing new just when no part of it was found unreadable and each file in it is identical to or covered by another. Its counts are exact.
-- Each item on a list has an entry of its own, or is inside a folder that has one. Such a folder has no part that was found unreadable, and holds only files that lack an original and have no conflict of their own.
-- The survey ends as all clear just when nothing was found unreadable and nothing needs attention among the reader's copies or inside their duplicated folders.
+In setting aside and putting back:
+- A file is chosen to go only if the survey found it identical or covered. A duplicated folder is chosen only if nothing in it is kept, is ignored or was found unreadable. No original, and no copy that needs attention, is chosen or is inside a folder that is. That all the spare copies are chosen is only tested.
+- Nothing is set aside until it has passed the check for changes, and a move only succeeds if the check passes again afterward. What that check notices is only tested, and so are the move itself and what `--put-back` brings back.
+- A plain survey or a dry run changes nothing.
+- The program's only changes are to make folders, remove empty ones, and rename without replacing. So it never deletes or writes a file. On a disk such as NFS the rename itself can lose a save, as "Setting copies aside" explains.
 
-For setting aside and putting back:
-- A file is chosen to go only if the survey found it identical or covered, and it's paired with the member that the survey named. A duplicated folder is chosen only if no part of it was found unreadable and nothing in it is kept or recorded as ignored. No original, and no copy that needs attention, is chosen or is inside a folder that is. That all the spare copies are chosen is only tested.
-- Nothing is set aside until its check has passed, and it only counts as set aside if the check passes again afterward. What that check notices is only tested.
-- A plain survey or a dry run changes nothing. The compiler checks that all of the program but two functions can only read files, and it's proved that those two are called only with `--set-aside` or `--put-back`, and never with `--dry-run`.
-
-The compiler also checks that those two can only make folders, remove empty ones, and rename without replacing. So no code deletes or writes a file. The runtime confines all reading and all changes to the shared folder and DIR, and refuses any change through the folders that a survey or a dry run opens. Of a missing DIR's parent, the program sees only such details as its file system and mode.
+As the program runs, Stet confines all its reading and changes to the shared folder and DIR. Of a missing DIR's parent, it sees only such details as the file system and mode.
 
 ## What's only tested
 The proofs begin after the disk and the names have been read, and stop before the report is printed. These are only tested:
